@@ -1,0 +1,16 @@
+# Notes
+## Open questions about the spec
+- **What if the pairs can't be obeyed?** Items may be tied together and also marked apart, or be too
+  large for one bin when they're added up. We report all of the tied items as unplaceable, with the
+  reason, and pack the rest. The other choices were to break a pair, or to refuse the whole problem.
+- **When does a search give up?** The spec allows for one that doesn't finish, but gives no limit.
+  The caller sets a number of steps, and not a time, so that a problem always gets the same answer.
+
+## Rules that must always hold
+1. Each of my items is in exactly one bin, or is reported once as unplaceable.
+2. No bin is over any capacity, and the spare room that I'm told of is really there.
+3. Items that I marked apart never share a bin, and items that I marked together are never split.
+4. An item is only called unplaceable if no packing that obeys my pairs could hold it.
+5. No packing of the placeable items has fewer bins than the lower bound.
+6. A packing is only called minimal if it meets the lower bound or the search finished, and then no
+   packing has fewer bins.
