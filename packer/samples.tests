@@ -1,9 +1,40 @@
 // Helpers that the tests share.
 
+import random
 import ./catalog { Catalog }
 import ./groups { group_items }
 import ./problem { Problem }
 
 pub fn catalog_of(problem: Problem) -> Catalog {
   Catalog(problem.capacity, group_items(problem).groups)
+}
+
+// Makes a well-formed problem. It may have repeated sizes, zeros, items that are too large, and
+// pairs that contradict each other.
+pub fn random_problem(seed: Int, max_items: Int) -> Problem {
+  var rng = random.new(seed)
+  capacity =
+    List.filled_by(1 + rng.below(3), _ => [0, 1, 6, 10, 12, 20, 31, 100, 100, 1000][rng.below(10)])
+
+  // Packing is hardest when about three items fill a bin.
+  (low, high) = [(0, 110), (0, 60), (10, 50), (20, 50), (20, 70), (0, 30)][rng.below(6)]
+  var items = List<List<Int>>()
+  for _ in 0..max(rng.below(max_items + 1), rng.below(max_items + 1)) {
+    if rng.chance(0.2) and rng.choice(items) is some(earlier) {
+      items.push(earlier)
+    } else {
+      items.push(
+        capacity.map(limit => (limit * (10 * low + rng.below(10 * (high - low))) + 500) / 1000)
+      )
+    }
+  }
+
+  together = random_pairs(edit rng, items.size, [0, 0, 1, 3][rng.below(4)])
+  apart = random_pairs(edit rng, items.size, items.size * [0, 0, 1, 2, 4][rng.below(5)] / 2)
+  Problem { capacity, items, together, apart: apart.filter(pair => pair.0 != pair.1) }
+}
+
+fn random_pairs(edit rng: random.Rng, item_count: Int, count: Int) -> List<(Int, Int)> {
+  if item_count == 0 { return [] }
+  List.filled_by(count, _ => (rng.below(item_count), rng.below(item_count)))
 }

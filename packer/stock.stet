@@ -1,0 +1,81 @@
+// The groups that aren't in a closed bin yet, with an index that finds the largest one that fits.
+
+import ./catalog { Catalog, weight_of }
+import ./open_bin { OpenBin, fits }
+
+pub type Stock {
+  // How many groups of each kind are left.
+  pub readonly counts: List<Int>,
+  // A binary tree over the kinds, whose root is node 1 and whose leaves start at `first_leaf`. Each
+  // node has a row with the smallest size in each measure among the stocked kinds below it.
+  smallest: List<Int>,
+  first_leaf: Int,
+  measures: Int,
+}
+
+// Returns a stock that has all of the catalog's groups.
+pub fn Stock.new(catalog: Catalog) -> Stock {
+  var first_leaf = 1
+  while first_leaf < catalog.kinds.size { first_leaf *= 2 }
+
+  measures = catalog.capacity.size
+  var stock = Stock {
+    counts: catalog.kinds.map(kind => kind.groups.size),
+    smallest: List.filled(2 * first_leaf * measures, Int.max_value()),
+    first_leaf,
+    measures,
+  }
+
+  for kind in 0..catalog.kinds.size { stock.update_index(catalog, kind) }
+  stock
+}
+
+pub fn Stock.remove(edit self, catalog: Catalog, load: [Int]) {
+  for kind in load {
+    @counts[kind] -= 1
+    if @counts[kind] == 0 { @update_index(catalog, kind) }
+  }
+}
+
+// Returns the first kind, starting at `from`, that has another group that the bin would accept.
+pub fn Stock.first_fit(self, catalog: Catalog, bin: OpenBin, from: Int) -> Int? {
+  if from >= @counts.size { return none }
+
+  // The tree is a poor guide when groups are large in different measures, so skip the heavy ones.
+  limit = weight_of(bin.spare, catalog.capacity)
+  var start = from
+  if catalog.kinds[from].weight > limit {
+    start += catalog.kinds[from..].partition_point(kind => kind.weight > limit)
+    if start == @counts.size { return none }
+  }
+
+  var node = @first_leaf + start
+  loop {
+    if fits(@smallest[node * @measures..(node + 1) * @measures], bin.spare) {
+      if node < @first_leaf {
+        node *= 2
+        continue
+      }
+
+      kind = node - @first_leaf
+      if kind >= @counts.size { return none }
+      if @counts[kind] > bin.held[kind] and not bin.conflicts_with(kind) { return kind }
+    }
+
+    // Go on to the subtree that starts just after this one.
+    while node % 2 == 1 { node /= 2 }
+    if node == 0 { return none }
+    node += 1
+  }
+}
+
+fn Stock.update_index(edit self, catalog: Catalog, kind: Int) {
+  for measure, size in catalog.kinds[kind].sizes {
+    var node = @first_leaf + kind, least = if @counts[kind] > 0 { size } else { Int.max_value() }
+    while node > 0 and @smallest[node * @measures + measure] != least {
+      @smallest[node * @measures + measure] = least
+      least = min(least, @smallest[(node ^ 1) * @measures + measure])
+      node /= 2
+    }
+  }
+}
