@@ -63,7 +63,7 @@ fn interchangeable_sets(groups: [Group]) -> List<List<Int>> {
   var others = Map<(List<Int>, List<Int>), List<Int>>()
   for number, group in groups {
     if group.conflicts.is_empty() {
-      others.get_or_insert((group.sizes, []), []).push(number)
+      others.get_or_insert((copy group.sizes, []), []).push(number)
     } else {
       replicas.get_or_insert((group.sizes, (group.conflicts + [number]).sorted()), []).push(number)
     }

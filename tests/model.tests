@@ -1,0 +1,58 @@
+// A slow, plain reading of the spec. It calls none of the package's code.
+
+import fewest_bins { Packing, Problem }
+
+// The item, and all the others that have to be in its bin.
+fn companions(problem: Problem, item: Int) -> List<Int> {
+  var found: List<Int> = [item]
+  for _ in problem.together {
+    for (a, b) in problem.together {
+      if found.has(a) { found.push_unique(b) }
+      if found.has(b) { found.push_unique(a) }
+    }
+  }
+
+  found
+}
+
+fn total(problem: Problem, items: [Int], measure: Int) -> i128 {
+  items.sum(item => i128(problem.items[item][measure]))
+}
+
+fn can_share_a_bin(problem: Problem, items: [Int]) -> Bool {
+  for measure, limit in problem.capacity {
+    if total(problem, items, measure) > limit { return false }
+  }
+
+  not problem.apart.any(((a, b)) => items.has(a) and items.has(b))
+}
+
+fn is_placeable(problem: Problem, item: Int) -> Bool {
+  can_share_a_bin(problem, companions(problem, item))
+}
+
+// Checks rules 1 to 4 of NOTES.md, and that each reason is true.
+pub fn expect_valid(problem: Problem, packing: Packing) {
+  listed = packing.bins.flat_map(bin => bin.items) + packing.unplaceable.map(entry => entry.item)
+  expect listed.sorted() == List.filled_by(problem.items.size, item => item)
+
+  for bin in packing.bins {
+    expect not bin.items.is_empty() and bin.items.is_sorted()
+    expect can_share_a_bin(problem, bin.items)
+    expect problem.together.all(((a, b)) => bin.items.has(a) == bin.items.has(b))
+    for measure, limit in problem.capacity {
+      expect total(problem, bin.items, measure) + bin.spare[measure] == limit
+    }
+  }
+
+  expect packing.unplaceable.is_sorted_by(entry => entry.item)
+  for entry in packing.unplaceable {
+    expect not is_placeable(problem, entry.item)
+    group = companions(problem, entry.item)
+    expect match entry.reason {
+      :too_large(measure) => problem.items[entry.item][measure] > problem.capacity[measure]
+      :group_too_large(measure) => total(problem, group, measure) > problem.capacity[measure]
+      :group_marked_apart(a, b) => problem.apart.has((a, b)) and group.has(a) and group.has(b)
+    }
+  }
+}

@@ -1,0 +1,39 @@
+import fewest_bins { Bin, Problem, Unplaceable, pack }
+import ../packer/samples { random_problem }
+import ./model { expect_valid }
+
+test "it returns each bin's items and spare room, and what fits nowhere" {
+  packing = pack(Problem {
+    capacity: [8, 32],
+    items: [[4, 8], [2, 24], [4, 8], [1, 64], [1, 2], [1, 4]],
+    together: [(1, 4)],
+    apart: [(0, 2)],
+  })
+
+  expect packing.bins == [
+    Bin { items: [1, 4, 5], spare: [4, 2] },
+    Bin { items: [0], spare: [4, 24] },
+    Bin { items: [2], spare: [4, 24] },
+  ]
+  expect packing.unplaceable == [Unplaceable { item: 3, reason: :too_large(1) }]
+}
+
+test "no items need no bins, but an item of no size needs one" {
+  expect pack(Problem { capacity: [5], items: [] }).bins.is_empty()
+  expect pack(Problem { capacity: [0], items: [[0], [0]] }).bins
+    == [Bin { items: [0, 1], spare: [0] }]
+}
+
+test "unplaceable items are listed in order, whatever their groups" {
+  packing = pack(Problem { capacity: [5], items: [[3], [9], [3]], together: [(0, 2)] })
+  expect packing.unplaceable.map(entry => entry.item) == [0, 1, 2]
+}
+
+test "a problem that makes no sense is refused" {
+  expect pack(Problem { capacity: [5], items: [[1]], apart: [(0, 1)] }) fails :unknown_item(1)
+}
+
+test "every packing keeps the rules" (seed: u32) {
+  problem = random_problem(seed, 40)
+  expect_valid(problem, pack(problem))
+}
