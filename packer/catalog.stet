@@ -65,14 +65,16 @@ fn interchangeable_sets(groups: [Group]) -> List<List<Int>> {
     if group.conflicts.is_empty() {
       others.get_or_insert((copy group.sizes, []), []).push(number)
     } else {
-      replicas.get_or_insert((group.sizes, (group.conflicts + [number]).sorted()), []).push(number)
+      circle = (group.conflicts + [number]).sorted()
+      replicas.get_or_insert((copy group.sizes, circle), []).push(number)
     }
   }
 
   var sets = List<List<Int>>()
   for _, numbers in replicas {
     if numbers is [number] {
-      others.get_or_insert((groups[number].sizes, groups[number].conflicts), []).push(number)
+      group = groups[number]
+      others.get_or_insert((copy group.sizes, copy group.conflicts), []).push(number)
     } else {
       sets.push(numbers)
     }
