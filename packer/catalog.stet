@@ -45,6 +45,11 @@ pub fn Catalog.new(capacity: [Int], groups: [Group]) -> Catalog {
   Catalog { capacity, kinds }
 }
 
+pub fn Catalog.are_apart(self, first: Int, second: Int) -> Bool {
+  conflicts = @kinds[first].conflicts
+  conflicts.get(conflicts.partition_point(kind => kind < second)) == second
+}
+
 // Adds up the share of a bin that's taken in each measure. It's rounded, so it never decides that
 // something fits. But rounding keeps order, so what weighs more than some room can't fit in it.
 pub fn weight_of(sizes: [Int], capacity: [Int]) -> F64 {

@@ -37,6 +37,11 @@ pub fn Stock.remove(edit self, catalog: Catalog, load: [Int]) {
   }
 }
 
+pub fn Stock.remove_kind(edit self, catalog: Catalog, kind: Int) {
+  @counts[kind] = 0
+  @update_index(catalog, kind)
+}
+
 // Returns the first kind, starting at `from`, that has another group that the bin would accept.
 pub fn Stock.first_fit(self, catalog: Catalog, bin: OpenBin, from: Int) -> Int? {
   if from >= @counts.size { return none }

@@ -1,0 +1,60 @@
+// A lower bound from a clique: a set of groups of which no two can share a bin, whether they're
+// marked apart or just too large. Cliques are grown greedily, so there may be a larger one.
+
+import ./catalog { Catalog }
+import ./open_bin { OpenBin }
+import ./stock { Stock }
+
+pub fn clique_bound(catalog: Catalog) -> Int {
+  by_size = clique_size(catalog, [])
+  marked = largest_marked_clique(catalog)
+  if marked.is_empty() { by_size } else { max(by_size, clique_size(catalog, marked)) }
+}
+
+// Grows a clique from the favorite kinds and then from the largest, and counts its groups.
+fn clique_size(catalog: Catalog, favorites: [Int]) -> Int {
+  var candidates = Stock(catalog), bin = OpenBin(catalog), size = 0
+  for member in favorites + List.filled_by(catalog.kinds.size, kind => kind) {
+    if candidates.counts[member] == 0 { continue }
+
+    bin.add(catalog, member)
+    var from = 0
+    while candidates.first_fit(catalog, bin, from) is some(companion) {
+      candidates.remove_kind(catalog, companion)
+      from = companion + 1
+    }
+
+    bin.clear(catalog)
+
+    // If the member's own kind wasn't ruled out, then each of its groups needs a bin.
+    size += max(1, candidates.counts[member])
+    candidates.remove_kind(catalog, member)
+  }
+
+  size
+}
+
+// Returns kinds that are all marked apart from each other. Growing by size would miss small ones.
+fn largest_marked_clique(catalog: Catalog) -> List<Int> {
+  degrees = catalog.kinds.map(kind => kind.conflicts.sum(other => catalog.kinds[other].groups.size))
+  seeds = List.filled_by(degrees.size, kind => kind).filter(kind => degrees[kind] > 0)
+
+  var best = List<Int>(), best_size = 0, was_tried = List.filled(degrees.size, false)
+  for seed in seeds.sorted_by(kind => -degrees[kind]) {
+    if was_tried[seed] or degrees[seed] < best_size { continue }
+
+    var candidates = catalog.kinds[seed].conflicts.sorted_by(kind => degrees[kind])
+    candidates.push(seed)
+    var members = List<Int>(), size = 0
+    while candidates.pop() is some(member) {
+      members.push(member)
+      was_tried[member] = true
+      size += if catalog.are_apart(member, member) { catalog.kinds[member].groups.size } else { 1 }
+      candidates.retain(kind => kind != member and catalog.are_apart(member, kind))
+    }
+
+    if size > best_size { (best, best_size) = (members, size) }
+  }
+
+  best
+}
