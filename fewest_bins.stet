@@ -3,10 +3,12 @@
 pub module
 
 import ./packer/catalog { Catalog, Load }
+import ./packer/clique_bound { clique_bound }
 import ./packer/groups { Grouping, group_items }
 import ./packer/largest_first { pack_largest_first }
 import ./packer/packing as packings { Place, assemble }
 import ./packer/problem as problems
+import ./packer/size_bound { size_bound }
 
 pub type Problem = problems.Problem
 pub type ProblemError = problems.ProblemError
@@ -14,6 +16,7 @@ pub type Packing = packings.Packing
 pub type Bin = packings.Bin
 pub type Unplaceable = packings.Unplaceable
 pub type Reason = packings.Reason
+pub type Verdict = packings.Verdict
 
 // Packs the problem's items into as few bins as it can.
 export fn pack(problem: Problem) -> Packing fails ProblemError {
@@ -27,15 +30,30 @@ export fn pack(problem: Problem) -> Packing fails ProblemError {
     every bin in result.bins { bin.obeys_pairs(problem) }
   }
 
+  claim if succeeds { result.lower_bound <= result.bins.size }
+  claim if succeeds {
+    (result.verdict == :meets_bound) == (result.bins.size == result.lower_bound)
+  }
+
   problem.validate()
   grouping = group_items(problem)
   catalog = Catalog(problem.capacity, grouping.groups)
   loads = pack_largest_first(catalog)
+  bound = lower_bound(grouping, catalog)
 
   places = place_items(problem.items.size, grouping, catalog, loads)
-  assemble(problem, places, loads.size) catch _ {
-    panic("the packer keeps every capacity and pair")
+  assemble(problem, places, loads.size, bound) catch _ {
+    panic("the packer keeps every capacity, pair and bound")
   }
+}
+
+fn lower_bound(grouping: Grouping, catalog: Catalog) -> Int {
+  var bound = clique_bound(catalog)
+  for measure, limit in catalog.capacity {
+    bound = max(bound, size_bound(grouping.groups.map(group => group.sizes[measure]), limit))
+  }
+
+  bound
 }
 
 // Deals each kind's groups out to the bins that hold that kind.

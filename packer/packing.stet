@@ -9,7 +9,20 @@ pub data Packing {
   bins: List<Bin>,
   // The items that are in no bin, in ascending order.
   unplaceable: List<Unplaceable>,
+  // No packing of the placeable items has fewer bins than this.
+  lower_bound: Int,
+  verdict: Verdict,
 }
+
+// What's known about whether fewer bins would do.
+pub type Verdict =
+  // The packing has as many bins as the lower bound, so it's minimal.
+  | meets_bound
+  // The packing is over the lower bound, and may or may not be minimal.
+  | out_of_steps
+
+// Whether it's certain that no packing has fewer bins.
+export fn Packing.is_minimal(self) -> Bool { @verdict != :out_of_steps }
 
 pub data Bin {
   // The items in this bin, in ascending order.
@@ -30,7 +43,7 @@ pub type Reason =
   | group_marked_apart(first: Int, second: Int)
 
 pub type Place = bin(Int) | nowhere(Reason)
-pub type BrokenRule = capacity | apart | together
+pub type BrokenRule = capacity | apart | together | lower_bound
 
 // Each item is listed exactly once, in a bin or as unplaceable, and nothing else is listed.
 pub spec fn Packing.lists_each_item_once(self, problem: Problem) -> Bool {
@@ -59,7 +72,8 @@ pub spec fn Bin.obeys_pairs(self, problem: Problem) -> Bool {
 }
 
 // Builds the packing that puts each item in its place.
-pub fn assemble(problem: Problem, places: [Place], bin_count: Size) -> Packing fails BrokenRule {
+pub fn assemble(problem: Problem, places: [Place], bin_count: Size, lower_bound: Int) -> Packing
+    fails BrokenRule {
   require places.size == problem.items.size
   proved require problem.is_well_formed()
 
@@ -75,6 +89,12 @@ pub fn assemble(problem: Problem, places: [Place], bin_count: Size) -> Packing f
     every bin in result.bins { bin.obeys_pairs(problem) }
   }
 
+  claim if succeeds { result.lower_bound == lower_bound <= bin_count }
+  claim if succeeds {
+    (result.verdict == :meets_bound) == (bin_count == lower_bound)
+  }
+
+  if bin_count < lower_bound { fail :lower_bound }
   if problem.apart.any(pair => places[pair.0] is :bin(_) and places[pair.0] == places[pair.1]) {
     fail :apart
   }
@@ -103,7 +123,8 @@ pub fn assemble(problem: Problem, places: [Place], bin_count: Size) -> Packing f
     }
   }
 
-  Packing { bins, unplaceable }
+  verdict: Verdict = if bin_count == lower_bound { :meets_bound } else { :out_of_steps }
+  Packing { bins, unplaceable, lower_bound, verdict }
 }
 
 fn is_split(a: Place, b: Place) -> Bool { (a is :bin(_) or b is :bin(_)) and a != b }

@@ -56,3 +56,30 @@ pub fn expect_valid(problem: Problem, packing: Packing) {
     }
   }
 }
+
+// Returns the fewest bins that hold the placeable items, by trying every way to divide them.
+pub fn fewest_possible(problem: Problem) -> Int {
+  var groups = List<List<Int>>()
+  for item in 0..problem.items.size {
+    if is_placeable(problem, item) { groups.push_unique(companions(problem, item).sorted()) }
+  }
+
+  var bins = List<List<Int>>()
+  while not can_add(problem, groups, bins) { bins.push([]) }
+  bins.size
+}
+
+fn can_add(problem: Problem, groups: [List<Int>], bins: [List<Int>]) -> Bool {
+  group = groups.first() else return true
+  for at, bin in bins {
+    if can_share_a_bin(problem, bin + group) {
+      var next = copy bins
+      next[at].extend(group)
+      if can_add(problem, groups[1..], next) { return true }
+    }
+
+    if bin.is_empty() { break }  // The bins after this one are empty too.
+  }
+
+  false
+}

@@ -1,6 +1,6 @@
 import fewest_bins { Bin, Problem, Unplaceable, pack }
 import ../packer/samples { random_problem }
-import ./model { expect_valid }
+import ./model { expect_valid, fewest_possible }
 
 test "it returns each bin's items and spare room, and what fits nowhere" {
   packing = pack(Problem {
@@ -36,4 +36,18 @@ test "a problem that makes no sense is refused" {
 test "every packing keeps the rules" (seed: u32) {
   problem = random_problem(seed, 40)
   expect_valid(problem, pack(problem))
+}
+
+test "the bound is the best of every measure's and the pairs'" {
+  items = List<List<Int>>.filled(5, [1, 4])
+  expect pack(Problem { capacity: [10, 10], items }).lower_bound == 3
+  expect pack(Problem { capacity: [10, 20], items, apart: [(0, 1)] }).lower_bound == 2
+}
+
+test "no packing beats the bound, or one that's called minimal" (seed: u32) {
+  problem = random_problem(seed, 10)
+  packing = pack(problem)
+  fewest = fewest_possible(problem)
+  expect packing.lower_bound <= fewest
+  if packing.is_minimal() { expect packing.bins.size == fewest }
 }
