@@ -9,12 +9,7 @@ pub fn pack_largest_first(catalog: Catalog) -> List<Load> {
   var stock = Stock(catalog), bin = OpenBin(catalog), loads = List<Load>()
   for largest in 0..catalog.kinds.size {
     while stock.counts[largest] > 0 {
-      var from = largest
-      while stock.first_fit(catalog, bin, from) is some(kind) {
-        bin.add(catalog, kind)
-        from = kind
-      }
-
+      stock.fill(catalog, edit bin, largest)
       loads.push(bin.load)
       stock.remove(catalog, bin.load)
       bin.clear(catalog)

@@ -2,6 +2,9 @@
 
 import ./catalog { Catalog, Load }
 
+// Counting this many conflicts takes about as long as trying a group in a bin.
+const conflicts_per_step = 8
+
 pub type OpenBin {
   pub readonly load: Load,
   pub readonly spare: List<Int>,
@@ -9,6 +12,8 @@ pub type OpenBin {
   pub readonly held: List<Int>,
   // For each kind, how many of the kinds in the bin conflict with it.
   objections: List<Int>,
+  // The work that adding and removing groups has done so far.
+  pub readonly steps: Int = 0,
 }
 
 pub fn OpenBin.new(catalog: Catalog) -> OpenBin {
@@ -20,12 +25,17 @@ pub fn OpenBin.conflicts_with(self, kind: Int) -> Bool { @objections[kind] > 0 }
 
 // The caller has to know that the group fits.
 pub fn OpenBin.add(edit self, catalog: Catalog, kind: Int) {
+  @steps += 1 + catalog.kinds[kind].conflicts.size / conflicts_per_step
   @load.push(kind)
   for measure, size in catalog.kinds[kind].sizes { @spare[measure] -= size }
   @held[kind] += 1
   if @held[kind] == 1 {
     for other in catalog.kinds[kind].conflicts { @objections[other] += 1 }
   }
+}
+
+pub fn OpenBin.add_all(edit self, catalog: Catalog, load: [Int]) {
+  for kind in load { @add(catalog, kind) }
 }
 
 // Takes out the last group that was added, and returns its kind.

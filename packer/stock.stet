@@ -11,6 +11,8 @@ pub type Stock {
   smallest: List<Int>,
   first_leaf: Int,
   measures: Int,
+  // The work that lookups have done so far.
+  pub readonly steps: Int = 0,
 }
 
 // Returns a stock that has all of the catalog's groups.
@@ -37,13 +39,20 @@ pub fn Stock.remove(edit self, catalog: Catalog, load: [Int]) {
   }
 }
 
+pub fn Stock.put_back(edit self, catalog: Catalog, load: [Int]) {
+  for kind in load {
+    @counts[kind] += 1
+    if @counts[kind] == 1 { @update_index(catalog, kind) }
+  }
+}
+
 pub fn Stock.remove_kind(edit self, catalog: Catalog, kind: Int) {
   @counts[kind] = 0
   @update_index(catalog, kind)
 }
 
 // Returns the first kind, starting at `from`, that has another group that the bin would accept.
-pub fn Stock.first_fit(self, catalog: Catalog, bin: OpenBin, from: Int) -> Int? {
+pub fn Stock.first_fit(edit self, catalog: Catalog, bin: OpenBin, from: Int) -> Int? {
   if from >= @counts.size { return none }
 
   // The tree is a poor guide when groups are large in different measures, so skip the heavy ones.
@@ -56,6 +65,7 @@ pub fn Stock.first_fit(self, catalog: Catalog, bin: OpenBin, from: Int) -> Int? 
 
   var node = @first_leaf + start
   loop {
+    @steps += 1
     if fits(@smallest[node * @measures..(node + 1) * @measures], bin.spare) {
       if node < @first_leaf {
         node *= 2
@@ -71,6 +81,15 @@ pub fn Stock.first_fit(self, catalog: Catalog, bin: OpenBin, from: Int) -> Int? 
     while node % 2 == 1 { node /= 2 }
     if node == 0 { return none }
     node += 1
+  }
+}
+
+// Adds the largest group that the bin accepts, starting at kind `from`, until there are no more.
+pub fn Stock.fill(edit self, catalog: Catalog, edit bin: OpenBin, from: Int) {
+  var kind = from
+  loop {
+    kind = @first_fit(catalog, bin, kind) else return
+    bin.add(catalog, kind)
   }
 }
 

@@ -1,0 +1,156 @@
+// The exhaustive search for a packing in a given number of bins, which is known as bin completion.
+//
+// The largest group that's left has to go somewhere, so it opens the next bin. The search tries
+// each way to complete that bin, fullest first, and backs up when the bins so far have wasted more
+// room than the total can spare. It keeps its own stack, so it can pause, and go as deep as it
+// needs to.
+
+import ./catalog { Catalog, Load, weight_of }
+import ./open_bin { OpenBin }
+import ./stock { Stock }
+
+// A bin can have too many completions to list, so they're found and sorted a batch at a time.
+const default_batch_steps = 4000
+
+pub type Search {
+  bin_limit: Int,
+  batch_steps: Int,
+  stock: Stock,
+  // This is scratch space, and is empty between batches.
+  bin: OpenBin,
+  // The bins that are closed, and one level for each of those and for the next.
+  closed: List<Completion> = [],
+  levels: List<Level> = [],
+  // How much more room the bins may leave empty, in each measure.
+  slack: List<i128>,
+  own_steps: Int = 0,
+}
+
+data Completion { load: Load, spare: List<Int> }
+
+// The choices for one bin. Its completions are visited in ascending order of their loads.
+data Level {
+  largest: Int,
+  progress: Progress = :not_started,
+  // What's left of the latest batch, with the best last.
+  untried: List<Completion> = [],
+}
+
+type Progress = not_started | next(Load) | done
+
+pub type Outcome = found(List<Load>) | impossible | paused
+
+pub fn Search.new(
+  catalog: Catalog,
+  bin_limit: Int,
+  batch_steps: Int = default_batch_steps,
+) -> Search {
+  require not catalog.kinds.is_empty(), bin_limit > 0, batch_steps > 0
+
+  slack = List.filled_by(catalog.capacity.size, measure => {
+    total = catalog.kinds.sum(kind => i128(kind.sizes[measure]) * kind.groups.size)
+    i128(catalog.capacity[measure]) * bin_limit - total
+  })
+
+  levels: List<Level> = [Level { largest: 0 }]
+  Search { bin_limit, batch_steps, stock: Stock(catalog), bin: OpenBin(catalog), levels, slack }
+}
+
+pub fn Search.steps(self) -> Int { @own_steps + @stock.steps + @bin.steps }
+
+// Searches for about this many more steps. Only call it again if it paused.
+pub fn Search.run(edit self, catalog: Catalog, steps: Int) -> Outcome {
+  start = @steps()
+  while @steps() - start < steps {
+    depth = @levels.size - 1
+    if @levels[depth].untried.pop() is some(completion) {
+      @close_bin(catalog, completion)
+      largest =
+        @largest_left(@levels[depth].largest) else return :found(@closed.map(bin => bin.load))
+
+      @levels.push(Level {
+        largest,
+        progress: if @closed.size < @bin_limit { :not_started } else { :done },
+      })
+    } else if @levels[depth].progress is not :done {
+      @find_batch(catalog, depth)
+    } else {
+      if depth == 0 { return :impossible }
+      @back_up(catalog)
+    }
+  }
+
+  :paused
+}
+
+fn Search.largest_left(edit self, from: Int) -> Int? {
+  skipped = try @stock.counts[from..].find_where(count => count > 0)
+  @own_steps += skipped
+  from + skipped
+}
+
+fn Search.close_bin(edit self, catalog: Catalog, take completion: Completion) {
+  @own_steps += completion.load.size
+  @stock.remove(catalog, completion.load)
+  for measure, room in completion.spare { @slack[measure] -= room }
+  @closed.push(completion)
+}
+
+// Gives up on the last level, and so on the bin that led to it.
+fn Search.back_up(edit self, catalog: Catalog) {
+  @levels.pop()
+  completion = @closed.pop() else panic("every level but the first follows a closed bin")
+  @stock.put_back(catalog, completion.load)
+  for measure, room in completion.spare { @slack[measure] += room }
+}
+
+fn Search.find_batch(edit self, catalog: Catalog, depth: Int) {
+  if @levels[depth].progress is :next(load) {
+    @bin.add_all(catalog, load)
+  } else {
+    @stock.fill(catalog, edit @bin, @levels[depth].largest)
+  }
+
+  start = @steps()
+  var batch = List<Completion>(), has_more = true
+  while has_more and @steps() - start < @batch_steps {
+    @own_steps += 1
+    if @is_worth_trying(catalog) {
+      @own_steps += @bin.load.size
+      batch.push(Completion { load: @bin.load, spare: @bin.spare })
+    }
+
+    has_more = @next_completion(catalog)
+  }
+
+  // Of two that are as full, the one with larger groups leaves the easier ones for later.
+  batch.sort_by(completion => weight_of(completion.spare, catalog.capacity))
+  batch.reverse()
+  @levels[depth].untried = batch
+  @levels[depth].progress = if has_more { :next(@bin.load) } else { :done }
+  @bin.clear(catalog)
+}
+
+// Changes the bin to the next completion with the same first group, or returns false if it was the
+// last.
+fn Search.next_completion(edit self, catalog: Catalog) -> Bool {
+  while @bin.load.size > 1 {
+    dropped = @bin.remove_last(catalog)
+    if @stock.first_fit(catalog, @bin, dropped + 1) is some(kind) {
+      @bin.add(catalog, kind)
+      @stock.fill(catalog, edit @bin, kind)
+      return true
+    }
+  }
+
+  false
+}
+
+fn Search.is_worth_trying(edit self, catalog: Catalog) -> Bool {
+  for measure, room in @bin.spare {
+    if room > @slack[measure] { return false }
+  }
+
+  // If another group would fit, it may as well come here from whichever bin it would go in.
+  @stock.first_fit(catalog, @bin, @bin.load[0]) is none
+}

@@ -1,0 +1,35 @@
+import fewest_bins { Problem }
+import ../packer/samples { catalog_of, random_problem }
+import ../packer/search { Outcome, Search }
+import ./model { fewest_possible }
+
+// Tiny batches and turns make the search pause and resume everywhere that it can.
+fn outcome(problem: Problem, bin_limit: Int, batch_steps: Int) -> Outcome {
+  catalog = catalog_of(problem)
+  var search = Search(catalog, bin_limit, batch_steps)
+  loop {
+    result = search.run(catalog, batch_steps)
+    if result is not :paused { return result }
+  }
+}
+
+test "the search finds the fewest bins, and rules out one less" (seed: u32) {
+  problem = random_problem(seed, 10)
+  fewest = fewest_possible(problem)
+  for batch_steps in [1, 4000] {
+    if fewest > 0 {
+      expect outcome(problem, fewest, batch_steps) is :found(loads) and loads.size == fewest
+    }
+
+    if fewest > 1 {
+      expect outcome(problem, fewest - 1, batch_steps) is :impossible
+    }
+  }
+}
+
+test "items of no size can't spill into an extra bin" {
+  ring: List<(Int, Int)> = [(0, 1), (1, 2), (2, 3), (3, 4), (4, 0)]
+  problem = Problem { capacity: [0], items: List<List<Int>>.filled(5, [0]), apart: ring }
+  expect outcome(problem, 2, 100) is :impossible
+  expect outcome(problem, 3, 100) is :found(_)
+}
