@@ -8,7 +8,9 @@ import ./packer/groups { Grouping, group_items }
 import ./packer/largest_first { pack_largest_first }
 import ./packer/packing as packings { Place, assemble }
 import ./packer/problem as problems
+import ./packer/search { Search }
 import ./packer/size_bound { size_bound }
+import ./packer/tighten { tighten }
 
 pub type Problem = problems.Problem
 pub type ProblemError = problems.ProblemError
@@ -18,8 +20,15 @@ pub type Unplaceable = packings.Unplaceable
 pub type Reason = packings.Reason
 pub type Verdict = packings.Verdict
 
-// Packs the problem's items into as few bins as it can.
-export fn pack(problem: Problem) -> Packing fails ProblemError {
+// A step is about the work of trying one item in one bin.
+pub type Steps = Int where it >= 0
+
+export const default_max_steps = 100_000_000
+
+// Packs the problem's items into as few bins as it can. The search for a tighter packing gives up
+// after about `max_steps`, and with 0 there's just the largest-first packing and the lower bound.
+export fn pack(problem: Problem, max_steps: Steps = default_max_steps) -> Packing
+    fails ProblemError {
   claim succeeds == problem.is_well_formed()
   claim if succeeds { result.lists_each_item_once(problem) }
   claim if succeeds {
@@ -35,14 +44,18 @@ export fn pack(problem: Problem) -> Packing fails ProblemError {
     (result.verdict == :meets_bound) == (result.bins.size == result.lower_bound)
   }
 
+  claim if succeeds and result.is_minimal() {
+    result.bins.size == result.lower_bound or Search.run returned :impossible
+  }
+
   problem.validate()
   grouping = group_items(problem)
   catalog = Catalog(problem.capacity, grouping.groups)
-  loads = pack_largest_first(catalog)
   bound = lower_bound(grouping, catalog)
+  best = tighten(catalog, pack_largest_first(catalog), bound, max_steps)
 
-  places = place_items(problem.items.size, grouping, catalog, loads)
-  assemble(problem, places, loads.size, bound) catch _ {
+  places = place_items(problem.items.size, grouping, catalog, best.loads)
+  assemble(problem, places, best.loads.size, bound, best.search_finished) catch _ {
     panic("the packer keeps every capacity, pair and bound")
   }
 }

@@ -18,7 +18,9 @@ pub data Packing {
 pub type Verdict =
   // The packing has as many bins as the lower bound, so it's minimal.
   | meets_bound
-  // The packing is over the lower bound, and may or may not be minimal.
+  // The packing is over the lower bound, but the search ruled out all with fewer bins.
+  | search_finished
+  // The search was cut short, so the packing may or may not be minimal.
   | out_of_steps
 
 // Whether it's certain that no packing has fewer bins.
@@ -72,8 +74,13 @@ pub spec fn Bin.obeys_pairs(self, problem: Problem) -> Bool {
 }
 
 // Builds the packing that puts each item in its place.
-pub fn assemble(problem: Problem, places: [Place], bin_count: Size, lower_bound: Int) -> Packing
-    fails BrokenRule {
+pub fn assemble(
+  problem: Problem,
+  places: [Place],
+  bin_count: Size,
+  lower_bound: Int,
+  search_finished: Bool = false,
+) -> Packing fails BrokenRule {
   require places.size == problem.items.size
   proved require problem.is_well_formed()
 
@@ -123,8 +130,14 @@ pub fn assemble(problem: Problem, places: [Place], bin_count: Size, lower_bound:
     }
   }
 
-  verdict: Verdict = if bin_count == lower_bound { :meets_bound } else { :out_of_steps }
+  verdict = verdict_for(bin_count == lower_bound, search_finished)
   Packing { bins, unplaceable, lower_bound, verdict }
+}
+
+table verdict_for(meets_bound: Bool, search_finished: Bool) -> Verdict {
+  true  | _     => :meets_bound
+  false | true  => :search_finished
+  false | false => :out_of_steps
 }
 
 fn is_split(a: Place, b: Place) -> Bool { (a is :bin(_) or b is :bin(_)) and a != b }

@@ -35,7 +35,7 @@ test "a problem that makes no sense is refused" {
 
 test "every packing keeps the rules" (seed: u32) {
   problem = random_problem(seed, 40)
-  expect_valid(problem, pack(problem))
+  expect_valid(problem, pack(problem, max_steps: 20_000))
 }
 
 test "the bound is the best of every measure's and the pairs'" {
@@ -44,10 +44,34 @@ test "the bound is the best of every measure's and the pairs'" {
   expect pack(Problem { capacity: [10, 20], items, apart: [(0, 1)] }).lower_bound == 2
 }
 
+test "the search tightens a largest-first packing" {
+  problem = Problem { capacity: [10], items: [[4], [4], [3], [3], [3], [3]] }
+  first = pack(problem, max_steps: 0)
+  expect (first.bins.size, first.lower_bound, first.verdict) == (3, 2, :out_of_steps)
+  expect not first.is_minimal()
+
+  best = pack(problem)
+  expect (best.bins.size, best.lower_bound, best.verdict) == (2, 2, :meets_bound)
+}
+
+test "a packing over the bound is only minimal once the search has finished" {
+  ring: List<(Int, Int)> = [(0, 1), (1, 2), (2, 3), (3, 4), (4, 0)]
+  problem = Problem { capacity: [10], items: List<List<Int>>.filled(5, [1]), apart: ring }
+  expect pack(problem, max_steps: 0).verdict == :out_of_steps
+
+  best = pack(problem, max_steps: Int.max_value())
+  expect (best.bins.size, best.lower_bound, best.verdict) == (3, 2, :search_finished)
+  expect best.is_minimal()
+}
+
 test "no packing beats the bound, or one that's called minimal" (seed: u32) {
   problem = random_problem(seed, 10)
-  packing = pack(problem)
   fewest = fewest_possible(problem)
-  expect packing.lower_bound <= fewest
-  if packing.is_minimal() { expect packing.bins.size == fewest }
+  for max_steps in [0, 1, 100, Int.max_value()] {
+    packing = pack(problem, max_steps)
+    expect_valid(problem, packing)
+    expect packing.lower_bound <= fewest
+    if packing.is_minimal() { expect packing.bins.size == fewest }
+    if max_steps == Int.max_value() { expect packing.is_minimal() }
+  }
 }
