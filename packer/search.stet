@@ -6,6 +6,7 @@
 // needs to.
 
 import ./catalog { Catalog, Load, weight_of }
+import ./dominance { is_dominated }
 import ./open_bin { OpenBin }
 import ./stock { Stock }
 
@@ -23,6 +24,9 @@ pub type Search {
   levels: List<Level> = [],
   // How much more room the bins may leave empty, in each measure.
   slack: List<i128>,
+  // The loads that failed at a level that's still open. They'd fail as a later bin too, since the
+  // order of the bins makes no difference.
+  refuted: Set<Load> = Set(),
   own_steps: Int = 0,
 }
 
@@ -34,6 +38,8 @@ data Level {
   progress: Progress = :not_started,
   // What's left of the latest batch, with the best last.
   untried: List<Completion> = [],
+  // The loads that this level has added to `refuted`.
+  failed: List<Load> = [],
 }
 
 type Progress = not_started | next(Load) | done
@@ -98,10 +104,14 @@ fn Search.close_bin(edit self, catalog: Catalog, take completion: Completion) {
 
 // Gives up on the last level, and so on the bin that led to it.
 fn Search.back_up(edit self, catalog: Catalog) {
-  @levels.pop()
+  level = @levels.pop() else panic("the search has a level to give up on")
+  for load in level.failed { _ = @refuted.swap_remove(load) }
+
   completion = @closed.pop() else panic("every level but the first follows a closed bin")
   @stock.put_back(catalog, completion.load)
   for measure, room in completion.spare { @slack[measure] += room }
+  @refuted.add(completion.load)
+  @levels[@levels.size - 1].failed.push(completion.load)
 }
 
 fn Search.find_batch(edit self, catalog: Catalog, depth: Int) {
@@ -151,6 +161,5 @@ fn Search.is_worth_trying(edit self, catalog: Catalog) -> Bool {
     if room > @slack[measure] { return false }
   }
 
-  // If another group would fit, it may as well come here from whichever bin it would go in.
-  @stock.first_fit(catalog, @bin, @bin.load[0]) is none
+  not @refuted.has(@bin.load) and not is_dominated(catalog, edit @stock, @bin)
 }

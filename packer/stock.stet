@@ -53,10 +53,21 @@ pub fn Stock.remove_kind(edit self, catalog: Catalog, kind: Int) {
 
 // Returns the first kind, starting at `from`, that has another group that the bin would accept.
 pub fn Stock.first_fit(edit self, catalog: Catalog, bin: OpenBin, from: Int) -> Int? {
+  @first_fit_in(catalog, bin, bin.spare, from)
+}
+
+// The same, supposing that the bin had this much room.
+pub fn Stock.first_fit_in(
+  edit self,
+  catalog: Catalog,
+  bin: OpenBin,
+  room: [Int],
+  from: Int,
+) -> Int? {
   if from >= @counts.size { return none }
 
   // The tree is a poor guide when groups are large in different measures, so skip the heavy ones.
-  limit = weight_of(bin.spare, catalog.capacity)
+  limit = weight_of(room, catalog.capacity)
   var start = from
   if catalog.kinds[from].weight > limit {
     start += catalog.kinds[from..].partition_point(kind => kind.weight > limit)
@@ -66,7 +77,7 @@ pub fn Stock.first_fit(edit self, catalog: Catalog, bin: OpenBin, from: Int) -> 
   var node = @first_leaf + start
   loop {
     @steps += 1
-    if fits(@smallest[node * @measures..(node + 1) * @measures], bin.spare) {
+    if fits(@smallest[node * @measures..(node + 1) * @measures], room) {
       if node < @first_leaf {
         node *= 2
         continue
