@@ -7,7 +7,8 @@
 
 import ./catalog { Catalog, Load, weight_of }
 import ./dominance { is_dominated }
-import ./open_bin { OpenBin }
+import ./open_bin { OpenBin, fits }
+import ./reach { Reach }
 import ./stock { Stock }
 
 // A bin can have too many completions to list, so they're found and sorted a batch at a time.
@@ -17,8 +18,10 @@ pub type Search {
   bin_limit: Int,
   batch_steps: Int,
   stock: Stock,
-  // This is scratch space, and is empty between batches.
+  // These three are scratch space for finding a batch, and the bin is empty between batches.
   bin: OpenBin,
+  reach: Reach,
+  least_spare: List<Int>,
   // The bins that are closed, and one level for each of those and for the next.
   closed: List<Completion> = [],
   levels: List<Level> = [],
@@ -59,7 +62,16 @@ pub fn Search.new(
   })
 
   levels: List<Level> = [Level { largest: 0 }]
-  Search { bin_limit, batch_steps, stock: Stock(catalog), bin: OpenBin(catalog), levels, slack }
+  Search {
+    bin_limit,
+    batch_steps,
+    stock: Stock(catalog),
+    bin: OpenBin(catalog),
+    reach: Reach(catalog),
+    least_spare: List.filled(slack.size, 0),
+    levels,
+    slack,
+  }
 }
 
 pub fn Search.steps(self) -> Int { @own_steps + @stock.steps + @bin.steps }
@@ -115,10 +127,14 @@ fn Search.back_up(edit self, catalog: Catalog) {
 }
 
 fn Search.find_batch(edit self, catalog: Catalog, depth: Int) {
+  largest = @levels[depth].largest
+  @reach.update(catalog, @stock.counts, largest)
+  @own_steps += catalog.kinds.size - largest
+
   if @levels[depth].progress is :next(load) {
     @bin.add_all(catalog, load)
   } else {
-    @stock.fill(catalog, edit @bin, @levels[depth].largest)
+    @stock.fill(catalog, edit @bin, largest)
   }
 
   start = @steps()
@@ -146,7 +162,8 @@ fn Search.find_batch(edit self, catalog: Catalog, depth: Int) {
 fn Search.next_completion(edit self, catalog: Catalog) -> Bool {
   while @bin.load.size > 1 {
     dropped = @bin.remove_last(catalog)
-    if @stock.first_fit(catalog, @bin, dropped + 1) is some(kind) {
+    kind = @stock.first_fit(catalog, @bin, dropped + 1) else continue
+    if @could_fill_up(catalog, dropped, kind) {
       @bin.add(catalog, kind)
       @stock.fill(catalog, edit @bin, kind)
       return true
@@ -156,10 +173,27 @@ fn Search.next_completion(edit self, catalog: Catalog) -> Bool {
   false
 }
 
+// Whether groups of this kind and later ones might complete the bin in a way that's worth trying.
+fn Search.could_fill_up(edit self, catalog: Catalog, dropped: Int, kind: Int) -> Bool {
+  @own_steps += 1
+  @reach.least_spare(@bin.spare, kind, edit @least_spare)
+
+  // A bin that's sure to have room for the group that was just dropped is dominated.
+  left_out = catalog.kinds[dropped]
+  if left_out.conflicts.is_empty() and fits(left_out.sizes, @least_spare) { return false }
+  @can_waste(@least_spare)
+}
+
 fn Search.is_worth_trying(edit self, catalog: Catalog) -> Bool {
-  for measure, room in @bin.spare {
+  @can_waste(@bin.spare)
+    and not @refuted.has(@bin.load)
+    and not is_dominated(catalog, edit @stock, @bin)
+}
+
+fn Search.can_waste(self, spare: [Int]) -> Bool {
+  for measure, room in spare {
     if room > @slack[measure] { return false }
   }
 
-  not @refuted.has(@bin.load) and not is_dominated(catalog, edit @stock, @bin)
+  true
 }

@@ -33,3 +33,16 @@ test "items of no size can't spill into an extra bin" {
   expect outcome(problem, 2, 100) is :impossible
   expect outcome(problem, 3, 100) is :found(_)
 }
+
+test "a crowd of small items doesn't stop the search from finishing" {
+  ring: List<(Int, Int)> = [(0, 1), (1, 2), (2, 3), (3, 4), (4, 0)]
+  problem = Problem {
+    capacity: [5000],
+    items: List.filled_by(60, item => List.filled(1, 60 - item)),
+    apart: ring,
+  }
+
+  catalog = catalog_of(problem)
+  var search = Search(catalog, 2)
+  expect search.run(catalog, 100_000) is :impossible
+}
