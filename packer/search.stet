@@ -12,7 +12,7 @@ import ./reach { Reach }
 import ./stock { Stock }
 
 // A bin can have too many completions to list, so they're found and sorted a batch at a time.
-const default_batch_steps = 4000
+const default_batch_steps = 10_000
 
 pub type Search {
   bin_limit: Int,
@@ -76,35 +76,56 @@ pub fn Search.new(
 
 pub fn Search.steps(self) -> Int { @own_steps + @stock.steps + @bin.steps }
 
-// Searches for about this many more steps. Only call it again if it paused.
+// From now on, only looks for packings with at most this many bins. Whatever was ruled out for more
+// bins is ruled out for fewer, so the search carries on from where it is.
+pub fn Search.lower_limit(edit self, catalog: Catalog, bin_limit: Int) {
+  require 0 <= bin_limit <= @bin_limit
+
+  for measure, limit in catalog.capacity {
+    @slack[measure] -= i128(limit) * (@bin_limit - bin_limit)
+  }
+
+  @bin_limit = bin_limit
+}
+
+// Searches for about this many more steps. After it finds a packing, it looks for a tighter one.
 pub fn Search.run(edit self, catalog: Catalog, steps: Int) -> Outcome {
   start = @steps()
   while @steps() - start < steps {
     depth = @levels.size - 1
-    if @levels[depth].untried.pop() is some(completion) {
-      @close_bin(catalog, completion)
-      largest =
-        @largest_left(@levels[depth].largest) else return :found(@closed.map(bin => bin.load))
-
-      @levels.push(Level {
-        largest,
-        progress: if @closed.size < @bin_limit { :not_started } else { :done },
-      })
-    } else if @levels[depth].progress is not :done {
-      @find_batch(catalog, depth)
-    } else {
+    if @is_at_dead_end() {
       if depth == 0 { return :impossible }
       @back_up(catalog)
+    } else if @levels[depth].untried.pop() is some(completion) {
+      @close_bin(catalog, completion)
+      largest = @largest_left(@levels[depth].largest)
+      @levels.push(Level { largest })
+      if largest == catalog.kinds.size {
+        @own_steps += @closed.size
+        @lower_limit(catalog, @closed.size - 1)
+        return :found(@closed.map(bin => bin.load))
+      }
+    } else {
+      @find_batch(catalog, depth)
     }
   }
 
   :paused
 }
 
-fn Search.largest_left(edit self, from: Int) -> Int? {
-  skipped = try @stock.counts[from..].find_where(count => count > 0)
-  @own_steps += skipped
-  from + skipped
+fn Search.is_at_dead_end(self) -> Bool {
+  level = @levels[@levels.size - 1]
+  @closed.size >= @bin_limit
+    or @slack.any(room => room < 0)
+    or (level.untried.is_empty() and level.progress is :done)
+}
+
+// Returns the first kind that's in stock, or the number of kinds if none is.
+fn Search.largest_left(edit self, from: Int) -> Int {
+  var kind = from
+  while kind < @stock.counts.size and @stock.counts[kind] == 0 { kind += 1 }
+  @own_steps += kind - from
+  kind
 }
 
 fn Search.close_bin(edit self, catalog: Catalog, take completion: Completion) {

@@ -1,7 +1,10 @@
 // Spends a budget of steps on looking for packings with fewer bins.
 
 import ./catalog { Catalog, Load }
+import ./refill { Refill }
 import ./search { Search }
+
+const default_turn_steps = 100_000
 
 pub data Best {
   loads: List<Load>,
@@ -9,21 +12,33 @@ pub data Best {
   search_finished: Bool = false,
 }
 
-// Stops at the lower bound, when a search finishes, or when the steps run out.
-pub fn tighten(catalog: Catalog, take first: List<Load>, lower_bound: Int, max_steps: Int) -> Best {
+// Refilling is usually quicker to find a packing, but only the search can show that there's none,
+// so they take turns. It stops at the lower bound, when a search finishes, or when the steps run
+// out.
+pub fn tighten(
+  catalog: Catalog,
+  take first: List<Load>,
+  lower_bound: Int,
+  max_steps: Int,
+  turn_steps: Int = default_turn_steps,
+) -> Best {
+  require turn_steps > 0
+
   claim if result.search_finished { Search.run returned :impossible }
 
-  var loads = first, steps_left = max_steps
-  while loads.size > lower_bound and steps_left > 0 {
-    var search = Search(catalog, loads.size - 1)
-    match search.run(catalog, steps_left) {
-      :found(tighter) => loads = tighter
-      :impossible => return Best { loads, search_finished: true }
+  if first.size <= lower_bound { return Best { loads: first } }
+
+  var search = Search(catalog, first.size - 1), refill = Refill(catalog, first)
+  loop {
+    refill.run(catalog, lower_bound, min(turn_steps, max_steps - refill.steps() - search.steps()))
+    steps_left = max_steps - refill.steps() - search.steps()
+    if refill.bin_count() <= lower_bound or steps_left <= 0 { return Best { loads: refill.best() } }
+
+    search.lower_limit(catalog, refill.bin_count() - 1)
+    match search.run(catalog, min(turn_steps, steps_left)) {
+      :found(tighter) => refill.start_from(tighter)
+      :impossible => return Best { loads: refill.best(), search_finished: true }
       :paused => {}
     }
-
-    steps_left -= search.steps()
   }
-
-  Best { loads }
 }

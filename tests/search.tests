@@ -16,7 +16,7 @@ fn outcome(problem: Problem, bin_limit: Int, batch_steps: Int) -> Outcome {
 test "the search finds the fewest bins, and rules out one less" (seed: u32) {
   problem = random_problem(seed, 10)
   fewest = fewest_possible(problem)
-  for batch_steps in [1, 4000] {
+  for batch_steps in [1, 10_000] {
     if fewest > 0 {
       expect outcome(problem, fewest, batch_steps) is :found(loads) and loads.size == fewest
     }
@@ -45,4 +45,30 @@ test "a crowd of small items doesn't stop the search from finishing" {
   catalog = catalog_of(problem)
   var search = Search(catalog, 2)
   expect search.run(catalog, 100_000) is :impossible
+}
+
+test "one search goes on to tighter packings, even if its limit drops while it's paused" (
+  seed: u32,
+  drop_at: u8,
+) {
+  problem = random_problem(seed, 10)
+  fewest = fewest_possible(problem)
+  if fewest == 0 { return }
+
+  catalog = catalog_of(problem)
+  var search = Search(catalog, fewest + 3, batch_steps: 1), best = fewest + 4, turn = 0
+  loop {
+    if turn == drop_at and best > fewest { search.lower_limit(catalog, fewest) }
+    turn += 1
+    match search.run(catalog, 1) {
+      :found(loads) => {
+        expect loads.size < best
+        best = loads.size
+      }
+      :impossible => break
+      :paused => {}
+    }
+  }
+
+  expect best == fewest
 }
