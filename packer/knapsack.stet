@@ -67,7 +67,9 @@ pub fn Knapsack.choose(
 
 // Tries each way to add offers from `from` on to the picks that are in the bin.
 fn Knapsack.extend(edit self, catalog: Catalog, from: Int, value: F64, picks: Int) {
-  // allow(may-not-terminate): each level takes a later offer, and there are fewer than 63.
+  decreases @offers.size - from
+  claim @offers.size == old @offers.size
+
   if value > @best_value * (1.0 + least_gain) { (@best_value, @best_picks) = (value, picks) }
 
   for at in from..@offers.size {
@@ -80,6 +82,8 @@ fn Knapsack.extend(edit self, catalog: Catalog, from: Int, value: F64, picks: In
     if not fits(catalog.kinds[offer.kind].sizes, @bin.spare) { continue }
 
     @bin.add(catalog, offer.kind)
+
+    // allow(deep-input): each level takes a later offer, and there are fewer than 63.
     @extend(catalog, at + 1, value + offer.value, picks | (1 << at))
     _ = @bin.remove_last(catalog)
   }

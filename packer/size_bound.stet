@@ -32,8 +32,10 @@ pub spec fn fits_in(bin: [Int], capacity: Int) -> Bool {
   (every size in bin { size >= 0 }) and bin.sum() <= capacity
 }
 
-// Returns a number of bins that no packing of these sizes can beat. Each size has to fit in a bin.
+// Returns a number of bins that no packing of these sizes can beat.
 pub fn size_bound(sizes: [Int], capacity: Int) -> Int {
+  require every size in sizes { 0 <= size <= capacity }
+
   claim every bins: List<List<Int>> {
     if is_packing_of(bins, sizes, capacity) { result <= bins.size }
   }
