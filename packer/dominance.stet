@@ -8,7 +8,9 @@ import ./catalog { Catalog }
 import ./open_bin { OpenBin, fits }
 import ./stock { Stock }
 
-// A bin with more groups has many pairs, and is seldom ruled out by one.
+// Each trade can take a pass over the stock, so a bin with many groups would cost more than it
+// saves.
+const most_groups_to_trade = 32
 const most_groups_to_pair = 6
 
 // The bin's load has to be in ascending order, and to start with the largest kind in the stock.
@@ -18,6 +20,7 @@ pub fn is_dominated(catalog: Catalog, edit stock: Stock, bin: OpenBin) -> Bool {
   // If another group would fit, it may as well come here from whichever bin it would go in.
   if stock.first_fit(catalog, bin, load[0]) is not none { return true }
 
+  if load.size > most_groups_to_trade { return false }
   for i in 1..load.size {
     if i > 1 and load[i] == load[i - 1] { continue }
     if can_trade_up(catalog, edit stock, bin, [load[i]]) { return true }

@@ -163,7 +163,6 @@ fn Search.find_batch(edit self, catalog: Catalog, depth: Int) {
   while has_more and @steps() - start < @batch_steps {
     @own_steps += 1
     if @is_worth_trying(catalog) {
-      @own_steps += @bin.load.size
       batch.push(Completion { load: @bin.load, spare: @bin.spare })
     }
 
@@ -206,9 +205,10 @@ fn Search.could_fill_up(edit self, catalog: Catalog, dropped: Int, kind: Int) ->
 }
 
 fn Search.is_worth_trying(edit self, catalog: Catalog) -> Bool {
-  @can_waste(@bin.spare)
-    and not @refuted.has(@bin.load)
-    and not is_dominated(catalog, edit @stock, @bin)
+  if not @can_waste(@bin.spare) { return false }
+
+  @own_steps += @bin.load.size
+  not @refuted.has(@bin.load) and not is_dominated(catalog, edit @stock, @bin)
 }
 
 fn Search.can_waste(self, spare: [Int]) -> Bool {

@@ -72,3 +72,12 @@ test "one search goes on to tighter packings, even if its limit drops while it's
 
   expect best == fewest
 }
+
+test "a bin of many different groups doesn't carry the search far past its steps" {
+  items = List.filled_by(2000, item => List.filled(1, item))
+  ring: List<(Int, Int)> = [(0, 1), (1, 2), (2, 3), (3, 4), (4, 0)]
+  catalog = catalog_of(Problem { capacity: [10_000_000], items, apart: ring })
+  var search = Search(catalog, 2)
+  _ = search.run(catalog, 1)
+  expect search.steps() < 50_000
+}
