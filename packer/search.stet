@@ -35,7 +35,7 @@ pub type Search {
 
 data Completion { load: Load, spare: List<Int> }
 
-// The choices for one bin. Its completions are visited in ascending order of their loads.
+// The choices for one bin. Its completions are found depth first, with larger groups first.
 data Level {
   largest: Int,
   progress: Progress = :not_started,
@@ -45,7 +45,7 @@ data Level {
   failed: List<Load> = [],
 }
 
-type Progress = not_started | next(Load) | done
+type Progress = not_started | reached(Load) | done
 
 pub type Outcome = found(List<Load>) | impossible | paused
 
@@ -152,45 +152,37 @@ fn Search.find_batch(edit self, catalog: Catalog, depth: Int) {
   @reach.update(catalog, @stock.counts, largest)
   @own_steps += catalog.kinds.size - largest
 
-  if @levels[depth].progress is :next(load) {
+  var batch = List<Completion>()
+  if @levels[depth].progress is :reached(load) {
     @bin.add_all(catalog, load)
   } else {
-    @stock.fill(catalog, edit @bin, largest)
+    @complete_bin(catalog, largest, edit batch)
   }
 
+  // Each pass drops the last group, and tries later kinds in its place. The first group stays.
   start = @steps()
-  var batch = List<Completion>(), has_more = true
-  while has_more and @steps() - start < @batch_steps {
+  while @bin.load.size > 1 and @steps() - start < @batch_steps {
     @own_steps += 1
-    if @is_worth_trying(catalog) {
-      batch.push(Completion { load: @bin.load, spare: @bin.spare })
-    }
-
-    has_more = @next_completion(catalog)
+    dropped = @bin.remove_last(catalog)
+    kind = @stock.first_fit(catalog, @bin, dropped + 1) else continue
+    if @could_fill_up(catalog, dropped, kind) { @complete_bin(catalog, kind, edit batch) }
   }
 
   // Of two that are as full, the one with larger groups leaves the easier ones for later.
   batch.sort_by(completion => weight_of(completion.spare, catalog.capacity))
   batch.reverse()
   @levels[depth].untried = batch
-  @levels[depth].progress = if has_more { :next(@bin.load) } else { :done }
+  @levels[depth].progress = if @bin.load.size > 1 { :reached(@bin.load) } else { :done }
   @bin.clear(catalog)
 }
 
-// Changes the bin to the next completion with the same first group, or returns false if it was the
-// last.
-fn Search.next_completion(edit self, catalog: Catalog) -> Bool {
-  while @bin.load.size > 1 {
-    dropped = @bin.remove_last(catalog)
-    kind = @stock.first_fit(catalog, @bin, dropped + 1) else continue
-    if @could_fill_up(catalog, dropped, kind) {
-      @bin.add(catalog, kind)
-      @stock.fill(catalog, edit @bin, kind)
-      return true
-    }
+// Adds a group of this kind and then all that still fit, and notes the bin if it's worth trying.
+fn Search.complete_bin(edit self, catalog: Catalog, kind: Int, edit batch: List<Completion>) {
+  @bin.add(catalog, kind)
+  @stock.fill(catalog, edit @bin, kind)
+  if @is_worth_trying(catalog) {
+    batch.push(Completion { load: @bin.load, spare: @bin.spare })
   }
-
-  false
 }
 
 // Whether groups of this kind and later ones might complete the bin in a way that's worth trying.

@@ -81,3 +81,14 @@ test "a bin of many different groups doesn't carry the search far past its steps
   _ = search.run(catalog, 1)
   expect search.steps() < 50_000
 }
+
+test "nor does a bin of equal groups, when all the later kinds are barred from it" {
+  var items =
+    List.filled_by(2000, item => List.filled(1, if item < 1000 { 2000 } else { item - 1000 }))
+  items[0] = [5000]
+  apart = List.filled_by(1000, item => (0, 1000 + item))
+  catalog = catalog_of(Problem { capacity: [10_000_000], items, apart })
+  var search = Search(catalog, 2)
+  _ = search.run(catalog, 1)
+  expect search.steps() < 50_000
+}
