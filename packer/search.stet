@@ -14,6 +14,9 @@ import ./stock { Stock }
 // A bin can have too many completions to list, so they're found and sorted a batch at a time.
 const default_batch_steps = 10_000
 
+// Remembering a load that failed only saves time, so a long search stops before it fills memory.
+const most_groups_to_remember = 1_000_000
+
 pub type Search {
   bin_limit: Int,
   batch_steps: Int,
@@ -30,6 +33,8 @@ pub type Search {
   // The loads that failed at a level that's still open. They'd fail as a later bin too, since the
   // order of the bins makes no difference.
   refuted: Set<Load> = Set(),
+  // How many more groups the loads in `refuted` may have.
+  memory_left: Int = most_groups_to_remember,
   own_steps: Int = 0,
 }
 
@@ -138,13 +143,19 @@ fn Search.close_bin(edit self, catalog: Catalog, take completion: Completion) {
 // Gives up on the last level, and so on the bin that led to it.
 fn Search.back_up(edit self, catalog: Catalog) {
   level = @levels.pop() else panic("the search has a level to give up on")
-  for load in level.failed { _ = @refuted.swap_remove(load) }
+  for load in level.failed {
+    _ = @refuted.swap_remove(load)
+    @memory_left += load.size
+  }
 
   completion = @closed.pop() else panic("every level but the first follows a closed bin")
   @stock.put_back(catalog, completion.load)
   for measure, room in completion.spare { @slack[measure] += room }
-  @refuted.add(completion.load)
-  @levels[@levels.size - 1].failed.push(completion.load)
+  if completion.load.size <= @memory_left {
+    @memory_left -= completion.load.size
+    @refuted.add(completion.load)
+    @levels[@levels.size - 1].failed.push(completion.load)
+  }
 }
 
 fn Search.find_batch(edit self, catalog: Catalog, depth: Int) {
