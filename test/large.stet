@@ -1,0 +1,36 @@
+// Packs problems that are too large for the ordinary tests. `pack` panics if it breaks a rule.
+
+import fewest_bins { Problem, pack }
+import random
+
+const item_count = 100_000
+
+fn check(holds: Bool, what: Str) {
+  if not holds { fail Failed { what } }
+}
+
+data Failed { what: Text }
+
+fn main() {
+  var rng = random.new(1)
+  mixed = Problem {
+    capacity: [1000, 1000],
+    items: List.filled_by(item_count, _ => List.filled_by(2, _ => 100 + rng.below(301))),
+    together: List.filled_by(1000, pair => (2 * pair, 2 * pair + 1)),
+    apart: List.filled_by(item_count - 2, item => (item, item + 2)),
+  }
+
+  first = pack(mixed, max_steps: 0)
+  best = pack(mixed, max_steps: 20_000_000)
+  check(best.bins.sum(bin => bin.items.size) == item_count, "every item is in a bin")
+  check(best.bins.size < first.bins.size, "the search tightens a large packing")
+
+  // One bin could take all of these, but a ring of five pairs needs three.
+  crowded = pack(Problem {
+    capacity: [item_count * item_count],
+    items: List.filled_by(item_count, item => List.filled(1, item)),
+    apart: List.filled_by(5, item => (item, (item + 1) % 5)),
+  })
+
+  check(crowded.bins.size == 3 and crowded.is_minimal(), "a search of crowded bins finishes")
+}
