@@ -14,3 +14,15 @@
 5. No packing of the placeable items has fewer bins than the lower bound.
 6. A packing is only called minimal if it meets the lower bound or the search finished, and then no
    packing has fewer bins.
+
+## Other rules
+- The lower bound and the verdict are about the placeable items, so a packing can be minimal even
+  though some items are unplaceable.
+- The lower bound is the one from before the search. A search that finishes doesn't raise it.
+- "Largest" means the greatest sum of an item's shares of each capacity. A group counts as one item.
+- An item whose sizes are all 0 still needs a bin. No items need no bins, which is minimal.
+- A pair may be repeated, or be in either order. An item that's together with itself is harmless.
+- If an item has several reasons to be unplaceable, it gets the first of these: it's too large
+  itself, its group is too large, its group is marked apart. The first such measure or pair is named.
+- A bin's items and the unplaceable items are in ascending order. The bins are in no set order.
+- The search may run a little past `max_steps`, by about the work of filling one bin.

@@ -1,2 +1,84 @@
 # fewest_bins
-Packs weighted items into as few identical bins as it can. SPEC.md says what it's for.
+Packs items into as few identical bins as it can: jobs onto machines, or parcels into crates. A bin
+can have several capacities, and pairs of items can be kept together or apart. It starts with a
+largest-first packing, works out a lower bound, and searches for a tighter packing until it meets
+the bound, rules out anything better, or runs out of steps.
+
+## Using it
+Add it to a Stet project with `stet add PATH_TO_THIS_FOLDER local/fewest_bins`.
+
+```stet
+import local/fewest_bins { Problem, pack }
+
+fn main() {
+  packing = pack(Problem {
+    capacity: [8, 32],  // Each machine has 8 cores and 32 GB.
+    items: [[4, 8], [2, 24], [4, 8], [1, 64], [1, 2]],
+    together: [(1, 4)],  // An item is known by its position, counting from 0.
+    apart: [(0, 2)],
+  })
+
+  for bin in packing.bins { Console.print("{bin.items} with {bin.spare} spare") }
+  for entry in packing.unplaceable { Console.print("{entry.item} fits nowhere") }
+  Console.print("lower bound: {packing.lower_bound}, minimal: {packing.is_minimal()}")
+}
+```
+```text
+[1, 4] with [5, 6] spare
+[0] with [4, 24] spare
+[2] with [4, 24] spare
+3 fits nowhere
+lower bound: 3, minimal: true
+```
+demo/main.stet is a longer example, with named jobs. `stet build demo/main.stet -o tmp/demo` builds it.
+
+| A `Packing` has | Which is |
+|-|-|
+| `bins` | Each bin's `items`, and its `spare` room in each measure |
+| `unplaceable` | Each `item` that fits nowhere, with a `reason`: `:too_large(measure)`, `:group_too_large(measure)` or `:group_marked_apart(first, second)`. An item's group is itself and all that `together` ties it to |
+| `lower_bound` | A number of bins that no packing of the other items can beat |
+| `verdict` | `:meets_bound` or `:search_finished`, for which `is_minimal()` is true, or `:out_of_steps` |
+
+Sizes and capacities can be any Int from 0 up. `pack` fails with a `ProblemError` if there are no
+measures, a number is negative, an item has the wrong number of sizes, a pair names an item that
+doesn't exist, or an item is marked apart from itself.
+
+For Python, `stet build --lib python -o dist/python` writes a wheel:
+```python
+from stet_fewest_bins import Problem, pack
+
+packing = pack(Problem(capacity=[10], items=[[4], [4], [3], [3], [3], [3]], apart=[(2, 3)]))
+print([bin.items for bin in packing.bins], packing.is_minimal())
+```
+
+## How long it takes
+`pack(problem, max_steps: 1_000_000)` limits the search, and 0 skips it. The default of 100 million
+steps takes about a second on a thousand items, and several on 100,000 or with dozens of measures.
+It stops sooner once the packing is known to be minimal, which for 60 items is usually within
+milliseconds. On the generated problems in bench/, 1,000 items end within about 3% of the bound.
+
+The first packing and the bound aren't counted in the steps. For 100,000 items they take 0.05 to
+1.5 seconds. With many measures they grow faster than the items do: a million items with five
+measures take about a minute.
+
+## What's proved, checked and tested
+**Proved,** for every call that returns:
+- A problem is refused exactly when it has one of the mistakes above.
+- Each item is listed exactly once, in a bin or as unplaceable.
+- A bin's spare room is exactly its capacity less its items.
+- A packing is only called minimal if it meets the lower bound, or the search reported that it had
+  finished.
+- Given the sizes in one measure, no packing of them beats the bound that's worked out from them.
+  Gathering those sizes, and the other bound, from items that can't share a bin, are only tested.
+
+**Checked on every call,** by a last step that's proved to let no breach through. A breach would be
+a bug in this package, and `pack` would panic:
+- Every item was given a place, and no bin is over any capacity.
+- Items marked apart never share a bin, and items marked together are never split.
+- The lower bound isn't more than the number of bins.
+
+**Only tested,** against a model that tries every packing of up to 10 items, and on larger problems
+whose answers are known:
+- A search that finishes has missed nothing, and the reported lower bound can't be beaten.
+- An item is only called unplaceable when it is, and its reason is true.
+- No bin is empty, and `pack` ends without a panic.
