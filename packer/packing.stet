@@ -152,11 +152,6 @@ fn Bin.add(edit self, problem: Problem, item: Int) fails BrokenRule {
 
   sizes = problem.items[item]
   for measure, size in sizes {
-    invariant @spare.size == sizes.size
-    invariant every at, room in @spare {
-      room >= 0 and room == (old @spare)[at] - if at < measure { sizes[at] } else { 0 }
-    }
-
     if size > @spare[measure] { fail :capacity }
     @spare[measure] -= size
   }

@@ -64,8 +64,5 @@ proof fn packing_score_is_limited(bins: [List<Int>], sizes: [Int], scoring: Scor
     sizes.sum(size => score(size, scoring)) <= bins.size * score(scoring.capacity, scoring)
   }
 
-  if is_packing_of(bins, sizes, scoring.capacity) {
-    bins_score_is_limited(bins, scoring)
-    permutation_sum(bins.flat_map(bin => bin), sizes, size => score(size, scoring))
-  }
+  if is_packing_of(bins, sizes, scoring.capacity) { bins_score_is_limited(bins, scoring) }
 }
