@@ -1,6 +1,6 @@
 // A slow, plain reading of the spec. It calls none of the package's code.
 
-import fewest_bins { Packing, Problem }
+import fewest_bins { Packing, Problem, Reason }
 
 // The item, and all the others that have to be in its bin.
 fn companions(problem: Problem, item: Int) -> List<Int> {
@@ -31,7 +31,26 @@ fn is_placeable(problem: Problem, item: Int) -> Bool {
   can_share_a_bin(problem, companions(problem, item))
 }
 
-// Checks rules 1 to 4 of NOTES.md, and that each reason is true.
+// Every reason why the item fits nowhere, in the order that NOTES.md gives them.
+fn all_reasons(problem: Problem, item: Int) -> List<Reason> {
+  group = companions(problem, item)
+  var reasons = List<Reason>()
+  for measure, limit in problem.capacity {
+    if problem.items[item][measure] > limit { reasons.push(:too_large(measure)) }
+  }
+
+  for measure, limit in problem.capacity {
+    if total(problem, group, measure) > limit { reasons.push(:group_too_large(measure)) }
+  }
+
+  for (a, b) in problem.apart {
+    if group.has(a) and group.has(b) { reasons.push(:group_marked_apart(a, b)) }
+  }
+
+  reasons
+}
+
+// Checks rules 1 to 4 of NOTES.md, and that each reason is the first that's true.
 pub fn expect_valid(problem: Problem, packing: Packing) {
   listed = packing.bins.flat_map(bin => bin.items) + packing.unplaceable.map(entry => entry.item)
   expect listed.sorted() == List.filled_by(problem.items.size, item => item)
@@ -48,12 +67,7 @@ pub fn expect_valid(problem: Problem, packing: Packing) {
   expect packing.unplaceable.is_sorted_by(entry => entry.item)
   for entry in packing.unplaceable {
     expect not is_placeable(problem, entry.item)
-    group = companions(problem, entry.item)
-    expect match entry.reason {
-      :too_large(measure) => problem.items[entry.item][measure] > problem.capacity[measure]
-      :group_too_large(measure) => total(problem, group, measure) > problem.capacity[measure]
-      :group_marked_apart(a, b) => problem.apart.has((a, b)) and group.has(a) and group.has(b)
-    }
+    expect entry.reason == all_reasons(problem, entry.item).first()
   }
 }
 
