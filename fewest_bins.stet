@@ -8,6 +8,7 @@ import ./packer/groups { Grouping, group_items }
 import ./packer/largest_first { pack_largest_first }
 import ./packer/packing as packings { Place, assemble }
 import ./packer/problem as problems
+import ./packer/reasons { is_first_reason }
 import ./packer/search { Search }
 import ./packer/size_bound { size_bound }
 import ./packer/tighten { tighten }
@@ -37,6 +38,10 @@ export fn pack(problem: Problem, max_steps: Steps = default_max_steps) -> Packin
 
   claim if succeeds {
     every bin in result.bins { bin.obeys_pairs(problem) }
+  }
+
+  claim if succeeds {
+    every entry in result.unplaceable { is_first_reason(problem, entry.item, entry.reason) }
   }
 
   claim if succeeds { result.lower_bound <= result.bins.size }
@@ -76,6 +81,10 @@ fn place_items(
   catalog: Catalog,
   loads: [Load],
 ) -> List<Place> {
+  claim every item, place in result {
+    if place is :nowhere(reason) { grouping.unplaceable.has(Unplaceable { item, reason }) }
+  }
+
   var places = List<Place?>.filled(item_count, none)
   for entry in grouping.unplaceable { places[entry.item] = :nowhere(entry.reason) }
 

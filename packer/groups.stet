@@ -1,9 +1,15 @@
 // Merges the items that have to stay together, and sets aside those that fit nowhere. What's left
 // is a simpler problem, in which every group fits in an empty bin.
 
+part groups_proofs
+
 import graph
 import ./packing { Reason, Unplaceable }
 import ./problem { Problem }
+import ./reasons {
+  are_tied, first_pair_in_group, group_of, has_room_for, is_first_excess, is_first_reason,
+  total_size,
+}
 
 // Items that go into a bin as one. An item that's in no `together` pair is a group by itself.
 pub data Group {
@@ -16,26 +22,34 @@ pub data Group {
 pub data Grouping { groups: List<Group>, unplaceable: List<Unplaceable> }
 
 pub fn group_items(problem: Problem) -> Grouping {
-  var ties = graph.UnionFind.new()
-  for (a, b) in problem.together { _ = ties.union(a, b) }
-  roots = ties.labels(problem.items.size)
+  proved require problem.is_well_formed()
 
-  var members = List.filled(roots.size, List<Int>())
-  for item, root in roots { members[root].push(item) }
-
-  var contradictions = Map<Int, Reason>()
-  for (a, b) in problem.apart {
-    if roots[a] == roots[b] {
-      _ = contradictions.get_or_insert(roots[a], :group_marked_apart(a, b))
-    }
+  claim every entry in result.unplaceable {
+    problem.has_item(entry.item) and is_first_reason(problem, entry.item, entry.reason)
   }
 
+  roots = find_roots(problem)
+  contradictions = first_contradictions(problem, roots)
+
   var groups = List<Group>(), unplaceable = List<Unplaceable>()
-  for root, items in members {
+  for root, items in members_by_root(roots) {
+    invariant every entry in unplaceable {
+      problem.has_item(entry.item) and is_first_reason(problem, entry.item, entry.reason)
+    }
+
     if items.is_empty() { continue }
+    prove every item in items { problem.has_item(item) and roots[item] == root }
+    prove every item in items { group_of(problem, item) == items } by {
+      group_has_one_root(problem, roots, item)
+    }
+
     obstacle = excess(problem, items) else contradictions.get(root)
     if obstacle is some(reason) {
       for item in items {
+        invariant every entry in unplaceable {
+          problem.has_item(entry.item) and is_first_reason(problem, entry.item, entry.reason)
+        }
+
         unplaceable.push(Unplaceable { item, reason: excess(problem, [item]) else reason })
       }
     } else {
@@ -51,9 +65,83 @@ pub fn group_items(problem: Problem) -> Grouping {
   Grouping { groups, unplaceable }
 }
 
+// Returns a root for each item, which is an item that stands for its whole group.
+fn find_roots(problem: Problem) -> List<Size> {
+  proved require problem.is_well_formed()
+  claim are_roots(problem, result)
+
+  var ties = graph.UnionFind.new()
+  for at, (a, b) in problem.together {
+    invariant every one in 0..problem.items.size {
+      every other in 0..problem.items.size {
+        (ties.smallest_in_set(one) == ties.smallest_in_set(other))
+          == are_tied(problem.together[..at], one, other)
+      }
+    }
+
+    _ = ties.union(a, b)
+  }
+
+  ties.labels(problem.items.size)
+}
+
+fn members_by_root(roots: [Size]) -> List<List<Int>> {
+  claim every root, items in result { items == with_root(roots, root, roots.size) }
+
+  var members = List.filled(roots.size, List<Int>())
+  for item, root in roots {
+    invariant every each, items in members { items == with_root(roots, each, item) }
+
+    members[root].push(item)
+  }
+
+  members
+}
+
+// For the root of each group that has a pair marked apart, returns the first such pair.
+fn first_contradictions(problem: Problem, roots: [Size]) -> Map<Int, Reason> {
+  proved require problem.is_well_formed() and are_roots(problem, roots)
+
+  claim every item, root in roots {
+    if result.get(root) is some(reason) {
+      reason is :group_marked_apart(a, b) and first_pair_in_group(problem, item) == (a, b)
+    }
+  }
+
+  var contradictions = Map<Int, Reason>()
+  for at, (a, b) in problem.apart {
+    invariant every item, root in roots {
+      match contradictions.get(root) {
+        some(reason) => reason is :group_marked_apart(first, second)
+          and first_pair_in_group(problem, item) == (first, second)
+        none => every pair in problem.apart[..at] { roots[pair.0] != root or roots[pair.1] != root }
+      }
+    }
+
+    if roots[a] == roots[b] {
+      _ = contradictions.get_or_insert(roots[a], :group_marked_apart(a, b))
+    }
+  }
+
+  contradictions
+}
+
 // Says which capacity these items are over, if they're too much for one bin.
 fn excess(problem: Problem, items: [Int]) -> Reason? {
+  proved require problem.is_well_formed() and every item in items { problem.has_item(item) }
+
+  claim match result {
+    none => has_room_for(problem, items)
+    some(:too_large(measure)) => items.size == 1 and is_first_excess(problem, items, measure)
+    some(:group_too_large(measure)) => items.size != 1 and is_first_excess(problem, items, measure)
+    some(:group_marked_apart(_, _)) => false
+  }
+
   for measure, limit in problem.capacity {
+    invariant every earlier in 0..measure {
+      total_size(problem, items, earlier) <= problem.capacity[earlier]
+    }
+
     if items.sum(item => i128(problem.items[item][measure])) > limit {
       return if items.size == 1 { :too_large(measure) } else { :group_too_large(measure) }
     }
@@ -63,13 +151,13 @@ fn excess(problem: Problem, items: [Int]) -> Reason? {
 }
 
 fn add_conflicts(edit groups: [Group], problem: Problem) {
-  var group_of = List<Int?>.filled(problem.items.size, none)
+  var number_of = List<Int?>.filled(problem.items.size, none)
   for number, group in groups {
-    for item in group.items { group_of[item] = number }
+    for item in group.items { number_of[item] = number }
   }
 
   for (a, b) in problem.apart {
-    if group_of[a] is some(first) and group_of[b] is some(second) {
+    if number_of[a] is some(first) and number_of[b] is some(second) {
       groups[first].conflicts.push(second)
       groups[second].conflicts.push(first)
     }

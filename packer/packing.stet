@@ -96,6 +96,10 @@ pub fn assemble(
     every bin in result.bins { bin.obeys_pairs(problem) }
   }
 
+  claim if succeeds {
+    every entry in result.unplaceable { places.get(entry.item) == :nowhere(entry.reason) }
+  }
+
   claim if succeeds { result.lower_bound == lower_bound <= bin_count }
   claim if succeeds {
     (result.verdict == :meets_bound) == (bin_count == lower_bound)
