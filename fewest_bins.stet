@@ -6,7 +6,7 @@ import ./packer/catalog { Catalog, Load }
 import ./packer/clique_bound { clique_bound }
 import ./packer/groups { Grouping, group_items }
 import ./packer/largest_first { pack_largest_first }
-import ./packer/packing as packings { Place, assemble }
+import ./packer/packing as packings { Place, assemble, fits_nowhere }
 import ./packer/problem as problems
 import ./packer/reasons { is_first_reason }
 import ./packer/search { Search }
@@ -38,6 +38,10 @@ export fn pack(problem: Problem, max_steps: Steps = default_max_steps) -> Packin
 
   claim if succeeds {
     every bin in result.bins { bin.obeys_pairs(problem) }
+  }
+
+  claim if succeeds {
+    every entry in result.unplaceable { fits_nowhere(problem, entry.item) }
   }
 
   claim if succeeds {

@@ -4,11 +4,11 @@
 part groups_proofs
 
 import graph
-import ./packing { Reason, Unplaceable }
+import ./packing { Reason, Unplaceable, fits_nowhere }
 import ./problem { Problem }
 import ./reasons {
   are_tied, first_pair_in_group, group_of, has_room_for, is_first_excess, is_first_reason,
-  total_size,
+  reason_is_an_obstacle, total_size,
 }
 
 // Items that go into a bin as one. An item that's in no `together` pair is a group by itself.
@@ -26,6 +26,10 @@ pub fn group_items(problem: Problem) -> Grouping {
 
   claim every entry in result.unplaceable {
     problem.has_item(entry.item) and is_first_reason(problem, entry.item, entry.reason)
+  }
+
+  claim every entry in result.unplaceable { fits_nowhere(problem, entry.item) } by {
+    reason_is_an_obstacle(problem, entry.item, entry.reason)
   }
 
   roots = find_roots(problem)

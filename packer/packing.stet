@@ -73,6 +73,17 @@ pub spec fn Bin.obeys_pairs(self, problem: Problem) -> Bool {
     and every pair in problem.together { @items.has(pair.0) == @items.has(pair.1) }
 }
 
+pub spec fn Bin.is_allowed(self, problem: Problem) -> Bool {
+  @is_within_capacity(problem) and @obeys_pairs(problem)
+}
+
+// No bin that keeps the capacities and the pairs could hold this item, whoever packed it.
+pub spec fn fits_nowhere(problem: Problem, item: Int) -> Bool {
+  every bin: Bin {
+    if bin.is_allowed(problem) { not bin.items.has(item) }
+  }
+}
+
 // Builds the packing that puts each item in its place.
 pub fn assemble(
   problem: Problem,

@@ -1,6 +1,8 @@
 // Which reason an unplaceable item is given, in the words of NOTES.md. Only claims use this module.
 
-import ./packing { Reason, size_of }
+part reasons_proofs
+
+import ./packing { Bin, Reason, fits_nowhere, size_of }
 import ./problem { Problem }
 
 // Whether this is the first of the item's reasons to be unplaceable.
