@@ -6,11 +6,11 @@ import ./packer/catalog { Catalog, Load }
 import ./packer/clique_bound { clique_bound }
 import ./packer/groups { Grouping, group_items }
 import ./packer/largest_first { pack_largest_first }
+import ./packer/lower_bound { bound_by_sizes }
 import ./packer/packing as packings { Place, assemble, fits_nowhere }
 import ./packer/problem as problems
 import ./packer/reasons { is_first_reason }
 import ./packer/search { Search }
-import ./packer/size_bound { size_bound }
 import ./packer/tighten { tighten }
 
 pub type Problem = problems.Problem
@@ -60,22 +60,13 @@ export fn pack(problem: Problem, max_steps: Steps = default_max_steps) -> Packin
   problem.validate()
   grouping = group_items(problem)
   catalog = Catalog(problem.capacity, grouping.groups)
-  bound = lower_bound(grouping, catalog)
+  bound = max(clique_bound(catalog), bound_by_sizes(problem, grouping))
   best = tighten(catalog, pack_largest_first(catalog), bound, max_steps)
 
   places = place_items(problem.items.size, grouping, catalog, best.loads)
   assemble(problem, places, best.loads.size, bound, best.search_finished) catch _ {
     panic("the packer keeps every capacity, pair and bound")
   }
-}
-
-fn lower_bound(grouping: Grouping, catalog: Catalog) -> Int {
-  var bound = clique_bound(catalog)
-  for measure, limit in catalog.capacity {
-    bound = max(bound, size_bound(grouping.groups.map(group => group.sizes[measure]), limit))
-  }
-
-  bound
 }
 
 // Deals each kind's groups out to the bins that hold that kind.

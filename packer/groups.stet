@@ -21,9 +21,29 @@ pub data Group {
 
 pub data Grouping { groups: List<Group>, unplaceable: List<Unplaceable> }
 
+// The group is all that its first item is tied to, and its sizes are their totals.
+pub spec fn Group.is_group_of(self, problem: Problem) -> Bool {
+  @items.size > 0
+    and problem.has_item(@items[0])
+    and @items == group_of(problem, @items[0])
+    and @sizes.size == problem.capacity.size
+    and every measure, size in @sizes { size == total_size(problem, @items, measure) }
+}
+
+// No item is in two groups, or is both in a group and unplaceable.
+pub spec fn are_separate(groups: [Group], unplaceable: [Unplaceable]) -> Bool {
+  every number, group in groups {
+    (every earlier in 0..number {
+      every item in group.items { not groups[earlier].items.has(item) }
+    }) and every entry in unplaceable { not group.items.has(entry.item) }
+  }
+}
+
 pub fn group_items(problem: Problem) -> Grouping {
   proved require problem.is_well_formed()
 
+  claim every group in result.groups { group.is_group_of(problem) }
+  claim are_separate(result.groups, result.unplaceable)
   claim every entry in result.unplaceable {
     problem.has_item(entry.item) and is_first_reason(problem, entry.item, entry.reason)
   }
@@ -37,6 +57,16 @@ pub fn group_items(problem: Problem) -> Grouping {
 
   var groups = List<Group>(), unplaceable = List<Unplaceable>()
   for root, items in members_by_root(roots) {
+    invariant every group in groups { group.is_group_of(problem) }
+    invariant are_separate(groups, unplaceable)
+    invariant every group in groups {
+      every item in group.items { problem.has_item(item) and roots[item] < root }
+    }
+
+    invariant every entry in unplaceable {
+      problem.has_item(entry.item) and roots[entry.item] < root
+    }
+
     invariant every entry in unplaceable {
       problem.has_item(entry.item) and is_first_reason(problem, entry.item, entry.reason)
     }
@@ -50,6 +80,11 @@ pub fn group_items(problem: Problem) -> Grouping {
     obstacle = excess(problem, items) else contradictions.get(root)
     if obstacle is some(reason) {
       for item in items {
+        invariant are_separate(groups, unplaceable)
+        invariant every entry in unplaceable {
+          problem.has_item(entry.item) and roots[entry.item] <= root
+        }
+
         invariant every entry in unplaceable {
           problem.has_item(entry.item) and is_first_reason(problem, entry.item, entry.reason)
         }
@@ -155,6 +190,10 @@ fn excess(problem: Problem, items: [Int]) -> Reason? {
 }
 
 fn add_conflicts(edit groups: [Group], problem: Problem) {
+  claim every number, group in groups {
+    group.items == (old groups)[number].items and group.sizes == (old groups)[number].sizes
+  }
+
   var number_of = List<Int?>.filled(problem.items.size, none)
   for number, group in groups {
     for item in group.items { number_of[item] = number }

@@ -84,6 +84,13 @@ pub spec fn fits_nowhere(problem: Problem, item: Int) -> Bool {
   }
 }
 
+// Whether these bins keep every capacity and pair, and hold each item that isn't left out.
+pub spec fn is_packing(bins: [Bin], problem: Problem, left_out: [Unplaceable]) -> Bool {
+  (every bin in bins { bin.is_allowed(problem) }) and every item in 0..problem.items.size {
+    (any bin in bins { bin.items.has(item) }) or any entry in left_out { entry.item == item }
+  }
+}
+
 // Builds the packing that puts each item in its place.
 pub fn assemble(
   problem: Problem,

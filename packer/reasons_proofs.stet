@@ -57,7 +57,7 @@ pub proof fn bin_has_room_for(problem: Problem, bin: Bin, items: [Int]) {
   }
 }
 
-proof fn subset_is_no_larger(problem: Problem, subset: [Int], items: [Int], measure: Int) {
+pub proof fn subset_is_no_larger(problem: Problem, subset: [Int], items: [Int], measure: Int) {
   require problem.is_well_formed()
   require subset.all_distinct(item => item), every item in subset { items.has(item) }
   claim total_size(problem, subset, measure) <= total_size(problem, items, measure)

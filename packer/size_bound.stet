@@ -23,6 +23,9 @@ type Rounding =
 data Scoring { capacity: Positive, rounding: Rounding, threshold: Int }
   where 0 <= threshold <= capacity / 2
 
+// The sizes in each bin. As a spec type it has no limits, so it covers lists that a proof builds.
+pub spec data Split { bins: List<List<Int>> }
+
 // Whether these bins hold exactly these sizes, with none over the capacity.
 pub spec fn is_packing_of(bins: [List<Int>], sizes: [Int], capacity: Int) -> Bool {
   is_permutation(bins.flat_map(bin => bin), sizes) and every bin in bins { fits_in(bin, capacity) }
@@ -36,8 +39,8 @@ pub spec fn fits_in(bin: [Int], capacity: Int) -> Bool {
 pub fn size_bound(sizes: [Int], capacity: Int) -> Int {
   require every size in sizes { 0 <= size <= capacity }
 
-  claim every bins: List<List<Int>> {
-    if is_packing_of(bins, sizes, capacity) { result <= bins.size }
+  claim every split: Split {
+    if is_packing_of(split.bins, sizes, capacity) { result <= split.bins.size }
   }
 
   if capacity <= 0 { return 0 }
@@ -47,8 +50,8 @@ pub fn size_bound(sizes: [Int], capacity: Int) -> Int {
 fn bins_needed(sizes: [Int], scoring: Scoring) -> Int {
   require every size in sizes { size >= 0 }
 
-  claim every bins: List<List<Int>> {
-    if is_packing_of(bins, sizes, scoring.capacity) { result <= bins.size }
+  claim every split: Split {
+    if is_packing_of(split.bins, sizes, scoring.capacity) { result <= split.bins.size }
   }
 
   var total = i128(0)
@@ -61,10 +64,10 @@ fn bins_needed(sizes: [Int], scoring: Scoring) -> Int {
   full = rounded(scoring.capacity, scoring.rounding, scoring.capacity)
   if full == 0 { return 0 }
 
-  prove every bins: List<List<Int>> {
-    if is_packing_of(bins, sizes, scoring.capacity) { total <= bins.size * full }
+  prove every split: Split {
+    if is_packing_of(split.bins, sizes, scoring.capacity) { total <= split.bins.size * full }
   } by {
-    packing_score_is_limited(bins, sizes, scoring)
+    packing_score_is_limited(split.bins, sizes, scoring)
   }
 
   Int((total + full - 1) / full)
