@@ -3,7 +3,7 @@
 pub module
 
 import ./packer/catalog { Catalog, Load }
-import ./packer/clique_bound { clique_bound }
+import ./packer/clique_bound { find_clique }
 import ./packer/groups { Grouping, group_items }
 import ./packer/largest_first { pack_largest_first }
 import ./packer/lower_bound { bound_by_sizes }
@@ -60,7 +60,7 @@ export fn pack(problem: Problem, max_steps: Steps = default_max_steps) -> Packin
   problem.validate()
   grouping = group_items(problem)
   catalog = Catalog(problem.capacity, grouping.groups)
-  bound = max(clique_bound(catalog), bound_by_sizes(problem, grouping))
+  bound = max(find_clique(catalog).size, bound_by_sizes(problem, grouping))
   best = tighten(catalog, pack_largest_first(catalog), bound, max_steps)
 
   places = place_items(problem.items.size, grouping, catalog, best.loads)

@@ -5,15 +5,19 @@ import ./catalog { Catalog }
 import ./open_bin { OpenBin }
 import ./stock { Stock }
 
-pub fn clique_bound(catalog: Catalog) -> Int {
-  by_size = clique_size(catalog, [])
+// Returns the numbers of a clique's groups.
+pub fn find_clique(catalog: Catalog) -> List<Int> {
+  by_size = grow_clique(catalog, [])
   marked = largest_marked_clique(catalog)
-  if marked.is_empty() { by_size } else { max(by_size, clique_size(catalog, marked)) }
+  if marked.is_empty() { return by_size }
+
+  by_pairs = grow_clique(catalog, marked)
+  if by_pairs.size > by_size.size { by_pairs } else { by_size }
 }
 
-// Grows a clique from the favorite kinds and then from the largest, and counts its groups.
-fn clique_size(catalog: Catalog, favorites: [Int]) -> Int {
-  var candidates = Stock(catalog), bin = OpenBin(catalog), size = 0
+// Grows a clique from the favorite kinds and then from the largest.
+fn grow_clique(catalog: Catalog, favorites: [Int]) -> List<Int> {
+  var candidates = Stock(catalog), bin = OpenBin(catalog), clique = List<Int>()
   for member in favorites + List.filled_by(catalog.kinds.size, kind => kind) {
     if candidates.counts[member] == 0 { continue }
 
@@ -27,11 +31,11 @@ fn clique_size(catalog: Catalog, favorites: [Int]) -> Int {
     bin.clear(catalog)
 
     // If the member's own kind wasn't ruled out, then each of its groups needs a bin.
-    size += max(1, candidates.counts[member])
+    clique.extend(catalog.kinds[member].groups[..max(1, candidates.counts[member])])
     candidates.remove_kind(catalog, member)
   }
 
-  size
+  clique
 }
 
 // Returns kinds that are all marked apart from each other. Growing by size would miss small ones.

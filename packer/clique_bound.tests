@@ -1,7 +1,7 @@
 import ./problem { Problem }
 import ./samples { catalog_of }
 
-fn bound(problem: Problem) -> Int { clique_bound(catalog_of(problem)) }
+fn bound(problem: Problem) -> Int { find_clique(catalog_of(problem)).size }
 
 test "any item needs a bin" {
   expect bound(Problem { capacity: [5], items: [] }) == 0

@@ -19,6 +19,10 @@ pub data Group {
   conflicts: List<Int> = [],
 }
 
+pub fn Group.is_apart_from(self, other: Int) -> Bool {
+  @conflicts.get(@conflicts.partition_point(number => number < other)) == other
+}
+
 pub data Grouping { groups: List<Group>, unplaceable: List<Unplaceable> }
 
 // The group is all that its first item is tied to, and its sizes are their totals.
