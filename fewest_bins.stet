@@ -6,8 +6,8 @@ import ./packer/catalog { Catalog, Load }
 import ./packer/clique_bound { find_clique }
 import ./packer/groups { Grouping, group_items }
 import ./packer/largest_first { pack_largest_first }
-import ./packer/lower_bound { bound_by_sizes }
-import ./packer/packing as packings { Place, assemble, fits_nowhere }
+import ./packer/lower_bound { lower_bound }
+import ./packer/packing as packings { Place, assemble, fits_nowhere, is_packing }
 import ./packer/problem as problems
 import ./packer/reasons { is_first_reason }
 import ./packer/search { Search }
@@ -48,9 +48,24 @@ export fn pack(problem: Problem, max_steps: Steps = default_max_steps) -> Packin
     every entry in result.unplaceable { is_first_reason(problem, entry.item, entry.reason) }
   }
 
+  // No packing of the placeable items beats the bound, and the result is one of those packings.
+  claim if succeeds {
+    every bins: List<Bin> {
+      if is_packing(bins, problem, result.unplaceable) { result.lower_bound <= bins.size }
+    }
+  }
+
+  claim if succeeds { is_packing(result.bins, problem, result.unplaceable) }
   claim if succeeds { result.lower_bound <= result.bins.size }
   claim if succeeds {
     (result.verdict == :meets_bound) == (result.bins.size == result.lower_bound)
+  }
+
+  // If a packing that's called minimal could be beaten, then the search missed something.
+  claim if succeeds and result.is_minimal() {
+    (every bins: List<Bin> {
+      if is_packing(bins, problem, result.unplaceable) { result.bins.size <= bins.size }
+    }) or Search.run returned :impossible
   }
 
   claim if succeeds and result.is_minimal() {
@@ -60,7 +75,10 @@ export fn pack(problem: Problem, max_steps: Steps = default_max_steps) -> Packin
   problem.validate()
   grouping = group_items(problem)
   catalog = Catalog(problem.capacity, grouping.groups)
-  bound = max(find_clique(catalog).size, bound_by_sizes(problem, grouping))
+  bound = lower_bound(problem, grouping, find_clique(catalog)) catch _ {
+    panic("no two groups in the clique that's found can share a bin")
+  }
+
   best = tighten(catalog, pack_largest_first(catalog), bound, max_steps)
 
   places = place_items(problem.items.size, grouping, catalog, best.loads)

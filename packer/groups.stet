@@ -43,11 +43,27 @@ pub spec fn are_separate(groups: [Group], unplaceable: [Unplaceable]) -> Bool {
   }
 }
 
+// Each conflict is with a group that has an item marked apart from one of this group's.
+pub spec fn conflicts_are_marked(problem: Problem, groups: [Group]) -> Bool {
+  every group in groups {
+    every other in group.conflicts {
+      0 <= other < groups.size and are_marked_apart(problem, group.items, groups[other].items)
+    }
+  }
+}
+
+pub spec fn are_marked_apart(problem: Problem, items: [Int], others: [Int]) -> Bool {
+  any pair in problem.apart {
+    (items.has(pair.0) and others.has(pair.1)) or (items.has(pair.1) and others.has(pair.0))
+  }
+}
+
 pub fn group_items(problem: Problem) -> Grouping {
   proved require problem.is_well_formed()
 
   claim every group in result.groups { group.is_group_of(problem) }
   claim are_separate(result.groups, result.unplaceable)
+  claim conflicts_are_marked(problem, result.groups)
   claim every entry in result.unplaceable {
     problem.has_item(entry.item) and is_first_reason(problem, entry.item, entry.reason)
   }
@@ -61,7 +77,7 @@ pub fn group_items(problem: Problem) -> Grouping {
 
   var groups = List<Group>(), unplaceable = List<Unplaceable>()
   for root, items in members_by_root(roots) {
-    invariant every group in groups { group.is_group_of(problem) }
+    invariant every group in groups { group.is_group_of(problem) and group.conflicts.is_empty() }
     invariant are_separate(groups, unplaceable)
     invariant every group in groups {
       every item in group.items { problem.has_item(item) and roots[item] < root }
@@ -194,16 +210,25 @@ fn excess(problem: Problem, items: [Int]) -> Reason? {
 }
 
 fn add_conflicts(edit groups: [Group], problem: Problem) {
+  proved require every group in groups { group.conflicts.is_empty() }
+
+  claim conflicts_are_marked(problem, groups)
   claim every number, group in groups {
     group.items == (old groups)[number].items and group.sizes == (old groups)[number].sizes
   }
 
   var number_of = List<Int?>.filled(problem.items.size, none)
   for number, group in groups {
+    invariant every item, found in number_of {
+      if found is some(at) { 0 <= at < groups.size and groups[at].items.has(item) }
+    }
+
     for item in group.items { number_of[item] = number }
   }
 
   for (a, b) in problem.apart {
+    invariant conflicts_are_marked(problem, groups)
+
     if number_of[a] is some(first) and number_of[b] is some(second) {
       groups[first].conflicts.push(second)
       groups[second].conflicts.push(first)
@@ -211,6 +236,8 @@ fn add_conflicts(edit groups: [Group], problem: Problem) {
   }
 
   for edit group in groups {
+    invariant conflicts_are_marked(problem, groups)
+
     group.conflicts.sort()
     group.conflicts.dedup()
   }

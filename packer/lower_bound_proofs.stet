@@ -18,6 +18,58 @@ proof fn group_has_a_home(problem: Problem, grouping: Grouping, bins: [Bin], gro
   group_stays_together(problem, bins[home_of(group, bins)], group.items[0])
 }
 
+proof fn each_member_needs_a_bin(problem: Problem, grouping: Grouping, bins: [Bin], clique: [Int]) {
+  require problem.is_well_formed()
+  require every group in grouping.groups { group.is_group_of(problem) }
+  require are_separate(grouping.groups, grouping.unplaceable)
+  require conflicts_are_marked(problem, grouping.groups)
+  require is_packing(bins, problem, grouping.unplaceable)
+  require clique.all_distinct(member => member)
+  require every member in clique { 0 <= member < grouping.groups.size }
+  require clash_with(problem.capacity, grouping.groups, clique, clique)
+  claim clique.size <= bins.size
+
+  groups = grouping.groups
+  homes = groups.map(group => home_of(group, bins))
+  prove every member in clique {
+    0 <= homes[member] < bins.size
+      and every item in groups[member].items { bins[homes[member]].items.has(item) }
+  } by {
+    group_has_a_home(problem, grouping, bins, groups[member])
+  }
+
+  prove every one in clique {
+    every other in clique {
+      if one < other { homes[one] != homes[other] }
+    }
+  } by {
+    clashing_groups_never_share(problem, groups, bins[homes[one]], one, other)
+  }
+
+  pigeonhole_in_range(clique, member => homes.get(member) else -1, 0, bins.size)
+}
+
+proof fn clashing_groups_never_share(
+  problem: Problem,
+  groups: [Group],
+  bin: Bin,
+  one: Int,
+  other: Int,
+) {
+  require problem.is_well_formed(), 0 <= one < other < groups.size
+  require groups[one].is_group_of(problem), groups[other].is_group_of(problem)
+  require are_separate(groups, []), conflicts_are_marked(problem, groups)
+  require bin.is_allowed(problem), clash(problem.capacity, groups, one, other)
+  claim not every item in groups[one].items + groups[other].items { bin.items.has(item) }
+
+  items = groups[one].items + groups[other].items
+  if every item in items { bin.items.has(item) } {
+    group_is_distinct(problem, groups[one].items[0])
+    group_is_distinct(problem, groups[other].items[0])
+    bin_has_room_for(problem, bin, items)
+  }
+}
+
 spec fn size_in(group: Group, measure: Int) -> Int { group.sizes.get(measure) else 0 }
 
 // The groups' sizes in one measure, as the first `count` of these bins divide them up.

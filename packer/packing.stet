@@ -118,9 +118,14 @@ pub fn assemble(
     every entry in result.unplaceable { places.get(entry.item) == :nowhere(entry.reason) }
   }
 
+  claim if succeeds { is_packing(result.bins, problem, result.unplaceable) }
   claim if succeeds { result.lower_bound == lower_bound <= bin_count }
   claim if succeeds {
     (result.verdict == :meets_bound) == (bin_count == lower_bound)
+  }
+
+  claim if succeeds {
+    result.is_minimal() == (bin_count == lower_bound or search_finished)
   }
 
   if bin_count < lower_bound { fail :lower_bound }
