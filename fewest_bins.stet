@@ -32,6 +32,7 @@ export fn pack(problem: Problem, max_steps: Steps = default_max_steps) -> Packin
     fails ProblemError {
   claim succeeds == problem.is_well_formed()
   claim if succeeds { result.lists_each_item_once(problem) }
+  claim if succeeds { result.lists_items_in_order() }
   claim if succeeds {
     every bin in result.bins { bin.is_within_capacity(problem) }
   }

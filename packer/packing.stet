@@ -55,6 +55,11 @@ pub spec fn Packing.lists_each_item_once(self, problem: Problem) -> Bool {
   }
 }
 
+pub spec fn Packing.lists_items_in_order(self) -> Bool {
+  (every bin in @bins { bin.items.is_sorted() })
+    and every at in 1..@unplaceable.size { @unplaceable[at - 1].item < @unplaceable[at].item }
+}
+
 // In each measure, the bin's items and its spare room add up to the capacity, and it isn't over.
 pub spec fn Bin.is_within_capacity(self, problem: Problem) -> Bool {
   @spare.size == problem.capacity.size and every measure, room in @spare {
@@ -118,6 +123,7 @@ pub fn assemble(
     every entry in result.unplaceable { places.get(entry.item) == :nowhere(entry.reason) }
   }
 
+  claim if succeeds { result.lists_items_in_order() }
   claim if succeeds { is_packing(result.bins, problem, result.unplaceable) }
   claim if succeeds { result.lower_bound == lower_bound <= bin_count }
   claim if succeeds {
@@ -140,6 +146,9 @@ pub fn assemble(
   for item, place in places {
     invariant bins.size == bin_count
     invariant every bin in bins { bin.is_within_capacity(problem) }
+    invariant every bin in bins { bin.items.is_sorted() }
+    invariant every entry in unplaceable { entry.item < item }
+    invariant every at in 1..unplaceable.size { unplaceable[at - 1].item < unplaceable[at].item }
     invariant every number, bin in bins {
       every other: Int {
         bin.items.has(other) == (0 <= other < item and places[other] == :bin(number))
