@@ -71,13 +71,18 @@ pub fn expect_valid(problem: Problem, packing: Packing) {
   }
 }
 
-// Returns the fewest bins that hold the placeable items, by trying every way to divide them.
-pub fn fewest_possible(problem: Problem) -> Int {
+fn placeable_groups(problem: Problem) -> List<List<Int>> {
   var groups = List<List<Int>>()
   for item in 0..problem.items.size {
     if is_placeable(problem, item) { groups.push_unique(companions(problem, item).sorted()) }
   }
 
+  groups
+}
+
+// Returns the fewest bins that hold the placeable items, by trying every way to divide them.
+pub fn fewest_possible(problem: Problem) -> Int {
+  groups = placeable_groups(problem)
   var bins = List<List<Int>>()
   while not can_add(problem, groups, bins) { bins.push([]) }
   bins.size
@@ -96,4 +101,39 @@ fn can_add(problem: Problem, groups: [List<Int>], bins: [List<Int>]) -> Bool {
   }
 
   false
+}
+
+// Returns the same number, but is quick enough for about 20 items. It lists every bin that's
+// allowed, and works out the fewest bins just once for each set of groups that may be left over.
+// A set has one bit for each group.
+pub fn fewest_by_sets(problem: Problem) -> Int {
+  groups = placeable_groups(problem)
+
+  // The allowed bins are listed under their last group.
+  var allowed: List<(Int, List<Int>)> = [(0, [])], bins_ending = List<List<Int>>()
+  for number, group in groups {
+    larger = allowed
+      .map(((set, items)) => (set | (1 << number), items + group))
+      .filter(((_, items)) => can_share_a_bin(problem, items))
+    bins_ending.push(larger.map(((set, _)) => set))
+    allowed.extend(larger)
+  }
+
+  var known = Map.of_pairs([(0, 0)])
+  fewest_for((1 << groups.size) - 1, bins_ending, edit known)
+}
+
+fn fewest_for(left: Int, bins_ending: [List<Int>], edit known: Map<Int, Int>) -> Int {
+  if known.get(left) is some(fewest) { return fewest }
+
+  var last = bins_ending.size - 1, fewest = Int.max_value()
+  while left >> last == 0 { last -= 1 }
+  for bin in bins_ending[last] {
+    if bin & left == bin {
+      fewest = min(fewest, 1 + fewest_for(left ^ bin, bins_ending, edit known))
+    }
+  }
+
+  known[left] = fewest
+  fewest
 }
