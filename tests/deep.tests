@@ -2,8 +2,10 @@
 
 import fewest_bins { Problem, pack }
 import random
+import ../packer/largest_first { pack_largest_first }
 import ../packer/samples { catalog_of, random_problem }
 import ../packer/search { Outcome, Search }
+import ../packer/tighten { tighten }
 import ./model { expect_valid, fewest_by_sets, fewest_possible }
 
 // About three items fill a bin, and the bins are barely large enough for the total.
@@ -54,6 +56,11 @@ test "a tight problem ends at the fewest bins, with or without refilling" (seed:
     expect outcome(problem, fewest, batch_steps) is :found(loads) and loads.size == fewest
     expect outcome(problem, fewest - 1, batch_steps) is :impossible
   }
+
+  // With shorter turns, each of the two carries on from the other's gains.
+  catalog = catalog_of(problem)
+  best = tighten(catalog, pack_largest_first(catalog), 1, Int.max_value(), turn_steps: 1000)
+  expect best.search_finished and best.loads.size == fewest
 }
 
 test "most tight problems are only settled by a search that finishes" {
