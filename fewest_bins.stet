@@ -70,7 +70,10 @@ export fn pack(problem: Problem, max_steps: Steps = default_max_steps) -> Packin
   }
 
   claim if succeeds and result.is_minimal() {
-    result.bins.size == result.lower_bound or Search.run returned :impossible
+    result.bins.size == result.lower_bound
+      or any Search.run(search, _, _) returned outcome {
+        outcome is :impossible and search.bin_limit == result.bins.size - 1
+      }
   }
 
   problem.validate()

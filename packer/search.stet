@@ -18,7 +18,7 @@ const default_batch_steps = 10_000
 const most_groups_to_remember = 1_000_000
 
 pub type Search {
-  bin_limit: Int,
+  pub readonly bin_limit: Int,
   batch_steps: Int,
   stock: Stock,
   // These three are scratch space for finding a batch, and the bin is empty between batches.

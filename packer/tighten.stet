@@ -24,7 +24,12 @@ pub fn tighten(
 ) -> Best {
   require turn_steps > 0
 
-  claim if result.search_finished { Search.run returned :impossible }
+  // What the search ruled out is exactly one bin fewer than the packing that's returned.
+  claim if result.search_finished {
+    any Search.run(finished, _, _) returned outcome {
+      outcome is :impossible and finished.bin_limit == result.loads.size - 1
+    }
+  }
 
   if first.size <= lower_bound { return Best { loads: first } }
 
