@@ -8,6 +8,8 @@ const default_turn_steps = 100_000
 
 pub data Best {
   loads: List<Load>,
+  // The steps that were spent.
+  steps: Int = 0,
   // Whether a search ruled out every packing with fewer bins.
   search_finished: Bool = false,
 }
@@ -36,13 +38,19 @@ pub fn tighten(
   var search = Search(catalog, first.size - 1), refill = Refill(catalog, first)
   loop {
     refill.run(catalog, lower_bound, min(turn_steps, max_steps - refill.steps() - search.steps()))
-    steps_left = max_steps - refill.steps() - search.steps()
-    if refill.bin_count() <= lower_bound or steps_left <= 0 { return Best { loads: refill.best() } }
+    steps = refill.steps() + search.steps()
+    if refill.bin_count() <= lower_bound or steps >= max_steps {
+      return Best { loads: refill.best(), steps }
+    }
 
     search.lower_limit(catalog, refill.bin_count() - 1)
-    match search.run(catalog, min(turn_steps, steps_left)) {
+    match search.run(catalog, min(turn_steps, max_steps - steps)) {
       :found(tighter) => refill.start_from(tighter)
-      :impossible => return Best { loads: refill.best(), search_finished: true }
+      :impossible => return Best {
+        loads: refill.best(),
+        steps: refill.steps() + search.steps(),
+        search_finished: true,
+      }
       :paused => {}
     }
   }
