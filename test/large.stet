@@ -33,4 +33,16 @@ fn main() {
   })
 
   check(crowded.bins.size == 3 and crowded.is_minimal(), "a search of crowded bins finishes")
+
+  // Any two of these are over a capacity, so the bound rests on a check of 100,000 members.
+  clashing = pack(Problem {
+    capacity: [item_count, item_count],
+    items: List.filled_by(item_count, item => List.filled_by(2, measure => if measure == 0 {
+      item + 1
+    } else {
+      item_count - item
+    })),
+  })
+
+  check(clashing.lower_bound == item_count, "a clique of every item passes its check")
 }
