@@ -33,7 +33,6 @@ pub fn is_clique(capacity: [Int], groups: [Group], members: [Int]) -> Bool {
 
   var is_listed = List.filled(groups.size, false)
   for at, member in members {
-    invariant every earlier in members[..at] { 0 <= earlier < groups.size and is_listed[earlier] }
     invariant members[..at].all_distinct(each => each)
 
     if not 0 <= member < groups.size or is_listed[member] { return false }

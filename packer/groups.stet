@@ -227,8 +227,6 @@ fn add_conflicts(edit groups: [Group], problem: Problem) {
   }
 
   for (a, b) in problem.apart {
-    invariant conflicts_are_marked(problem, groups)
-
     if number_of[a] is some(first) and number_of[b] is some(second) {
       groups[first].conflicts.push(second)
       groups[second].conflicts.push(first)
@@ -236,8 +234,6 @@ fn add_conflicts(edit groups: [Group], problem: Problem) {
   }
 
   for edit group in groups {
-    invariant conflicts_are_marked(problem, groups)
-
     group.conflicts.sort()
     group.conflicts.dedup()
   }

@@ -9,7 +9,7 @@ import ./problem { Problem }
 import ./reasons {
   bin_has_room_for, group_stays_together, group_is_distinct, subset_is_no_larger, total_size,
 }
-import ./size_bound { Split, fits_in, is_packing_of, size_bound }
+import ./size_bound { fits_in, is_packing_of, size_bound }
 
 pub type NotAClique {}
 
@@ -52,19 +52,12 @@ fn bound_by_sizes(problem: Problem, grouping: Grouping) -> Int {
 
   var bound = 0
   for measure, limit in problem.capacity {
-    invariant every bins: List<Bin> {
-      if is_packing(bins, problem, grouping.unplaceable) { bound <= bins.size }
-    }
-
     sizes = grouping.groups.map(group => group.sizes[measure])
     needed = size_bound(sizes, limit)
     prove every bins: List<Bin> {
       if is_packing(bins, problem, grouping.unplaceable) { needed <= bins.size }
     } by {
       packing_packs_the_sizes(problem, grouping, bins, measure)
-      prove sizes == grouping.groups.map(group => size_in(group, measure))
-      split = Split { bins: sizes_by_bin(grouping.groups, bins, measure, bins.size) }
-      prove is_packing_of(split.bins, sizes, limit)
     }
 
     bound = max(bound, needed)

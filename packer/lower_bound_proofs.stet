@@ -102,7 +102,6 @@ proof fn packing_packs_the_sizes(problem: Problem, grouping: Grouping, bins: [Bi
   }
 
   no_size_is_lost(groups, bins, measure, bins.size)
-  prove groups.filter(group => 0 <= home_of(group, bins) < bins.size) == groups
   each_bin_fits(problem, groups, bins, measure, bins.size)
 }
 

@@ -144,7 +144,6 @@ pub fn assemble(
   var bins = List.filled(bin_count, Bin { items: [], spare: problem.capacity })
   var unplaceable = List<Unplaceable>()
   for item, place in places {
-    invariant bins.size == bin_count
     invariant every bin in bins { bin.is_within_capacity(problem) }
     invariant every bin in bins { bin.items.is_sorted() }
     invariant every entry in unplaceable { entry.item < item }

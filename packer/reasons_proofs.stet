@@ -12,7 +12,6 @@ pub proof fn reason_is_an_obstacle(problem: Problem, item: Int, reason: Reason) 
     if bin.items.has(item) {
       group_stays_together(problem, bin, item)
       group_is_distinct(problem, item)
-      bin_has_room_for(problem, bin, [item])
       bin_has_room_for(problem, bin, group_of(problem, item))
     }
   }
