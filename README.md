@@ -62,23 +62,34 @@ The first packing and the bound aren't counted in the steps. For 100,000 items t
 measures take about a minute.
 
 ## What's proved, checked and tested
+The claims are at the top of `pack`, in fewest_bins.stet. They say nothing about a call that panics
+or never ends.
+
 **Proved,** for every call that returns:
 - A problem is refused exactly when it has one of the mistakes above.
-- Each item is listed exactly once, in a bin or as unplaceable.
+- Each item is listed exactly once, in a bin or as unplaceable, and each list is in ascending order.
 - A bin's spare room is exactly its capacity less its items.
-- A packing is only called minimal if it meets the lower bound, or the search reported that it had
-  finished.
-- Given the sizes in one measure, no packing of them beats the bound that's worked out from them.
-  Gathering those sizes, and the other bound, from items that can't share a bin, are only tested.
+- An item is only called unplaceable if no bin that keeps the capacities and pairs could hold it.
+  Its reason is true, and is the first in the order that NOTES.md gives.
+- No packing of the placeable items has fewer bins than the bound from their sizes.
+- A packing is only called minimal if it meets the lower bound, or a search for one bin fewer
+  reported that there's no such packing. That the report is right is only tested.
 
-**Checked on every call,** by a last step that's proved to let no breach through. A breach would be
-a bug in this package, and `pack` would panic:
+**Checked on every call,** by steps that are proved to let no breach through. A breach would be a
+bug in this package, and `pack` would panic:
 - Every item was given a place, and no bin is over any capacity.
 - Items marked apart never share a bin, and items marked together are never split.
+- The other bound counts groups of which no two can share a bin. Whenever it's the higher of the
+  two, those groups are checked. So no packing beats the `lower_bound` that's returned, and one with
+  the verdict `:meets_bound` has the fewest bins possible.
 - The lower bound isn't more than the number of bins.
 
-**Only tested,** against a model that tries every packing of up to 10 items, and on larger problems
-whose answers are known:
-- A search that finishes has missed nothing, and the reported lower bound can't be beaten.
-- An item is only called unplaceable when it is, and its reason is true.
+**Only tested:**
+- A search that finishes has missed nothing, so `:search_finished` means the fewest bins possible.
+  That's compared with exact answers on up to 20 items, mostly with little room to spare. It's also
+  tried on problems made from a known packing, with up to 12 bins, 81 items in a bin or 6 measures.
+- How good the packing and the bound are. The proofs would allow a poor packing or a bound of 0,
+  with the verdict `:out_of_steps`.
+- The search spends about `max_steps` before it gives up, and the same call gives the same answer.
+- A `ProblemError` names the right mistake.
 - No bin is empty, and `pack` ends without a panic.
