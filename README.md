@@ -67,7 +67,8 @@ or never ends.
 
 **Proved,** for every call that returns:
 - A problem is refused exactly when it has one of the mistakes above.
-- Each item is listed exactly once, in a bin or as unplaceable, and each list is in ascending order.
+- Each item is listed exactly once, in a bin or as unplaceable. A bin's items and the unplaceable
+  items are in ascending order.
 - A bin's spare room is exactly its capacity less its items.
 - An item is only called unplaceable if no bin that keeps the capacities and pairs could hold it.
   Its reason is true, and is the first in the order that NOTES.md gives.
