@@ -64,6 +64,12 @@ test "a packing over the bound is only minimal once the search has finished" {
   expect best.is_minimal()
 }
 
+test "a thousand steps are enough to search five items" {
+  ring: List<(Int, Int)> = [(0, 1), (1, 2), (2, 3), (3, 4), (4, 0)]
+  problem = Problem { capacity: [10], items: List<List<Int>>.filled(5, [1]), apart: ring }
+  expect pack(problem, max_steps: 1000).verdict == :search_finished
+}
+
 test "no packing beats the bound, or one that's called minimal" (seed: u32) {
   problem = random_problem(seed, 10)
   fewest = fewest_possible(problem)
