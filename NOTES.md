@@ -25,4 +25,6 @@
 - If an item has several reasons to be unplaceable, it gets the first of these: it's too large
   itself, its group is too large, its group is marked apart. The first such measure or pair is named.
 - A bin's items and the unplaceable items are in ascending order. The bins are in no set order.
-- The search may run a little past `max_steps`, by about the work of filling one bin.
+- The bin-by-bin search gets about half of `max_steps`, once that's more than a few hundred. The
+  rest goes on refilling bins, which can tighten a packing but can't show that it's minimal.
+- The search may run past `max_steps`, by about 10,000 steps and the work of filling one bin.

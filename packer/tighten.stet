@@ -4,6 +4,8 @@ import ./catalog { Catalog, Load }
 import ./refill { Refill }
 import ./search { Search }
 
+// Turns start short and double in length, so that even a small budget is shared.
+const first_turn_steps = 100
 const default_turn_steps = 100_000
 
 pub data Best {
@@ -37,14 +39,16 @@ pub fn tighten(
 
   var search = Search(catalog, first.size - 1), refill = Refill(catalog, first)
   loop {
-    refill.run(catalog, lower_bound, min(turn_steps, max_steps - refill.steps() - search.steps()))
+    turn = min(first_turn_steps + refill.steps(), turn_steps)
+    refill.run(catalog, lower_bound, min(turn, max_steps - refill.steps() - search.steps()))
     steps = refill.steps() + search.steps()
     if refill.bin_count() <= lower_bound or steps >= max_steps {
       return Best { loads: refill.best(), steps }
     }
 
+    // A turn can run far over, so the search only gets the steps that it's behind by.
     search.lower_limit(catalog, refill.bin_count() - 1)
-    match search.run(catalog, min(turn_steps, max_steps - steps)) {
+    match search.run(catalog, min(refill.steps() - search.steps(), max_steps - steps)) {
       :found(tighter) => refill.start_from(tighter)
       :impossible => return Best {
         loads: refill.best(),
