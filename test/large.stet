@@ -2,6 +2,7 @@
 
 import fewest_bins { Problem, pack }
 import random
+import tasks
 
 const item_count = 100_000
 
@@ -45,4 +46,15 @@ fn main() {
   })
 
   check(clashing.lower_bound == item_count, "a clique of every item passes its check")
+
+  // Each job needs over half of a machine's cores or of its memory, and little of the other.
+  lopsided = Problem {
+    capacity: [1_000_000, 1_000_000],
+    items: List.filled_by(item_count, item => List.filled_by(2, measure => {
+      if measure == item % 2 { 500_001 + item } else { item }
+    })),
+  }
+
+  paired = tasks.isolated(limits: tasks.Limits { cpu: :total(5s) }, () => pack(lopsided, 0))
+  check(paired.bins.size == item_count / 2, "lopsided jobs are paired up")
 }
