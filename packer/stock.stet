@@ -1,31 +1,23 @@
 // The groups that aren't in a closed bin yet, with an index that finds the largest one that fits.
 
 import ./catalog { Catalog, weight_of }
+import ./min_tree { MinTree, vacant }
 import ./open_bin { OpenBin, fits }
 
 pub type Stock {
   // How many groups of each kind are left.
   pub readonly counts: List<Int>,
-  // A binary tree over the kinds, whose root is node 1 and whose leaves start at `first_leaf`. Each
-  // node has a row with the smallest size in each measure among the stocked kinds below it.
-  smallest: List<Int>,
-  first_leaf: Int,
-  measures: Int,
+  // Has a leaf for each kind, in order, with its sizes if it's in stock.
+  smallest: MinTree,
   // The work that lookups have done so far.
   pub readonly steps: Int = 0,
 }
 
 // Returns a stock that has all of the catalog's groups.
 pub fn Stock.new(catalog: Catalog) -> Stock {
-  var first_leaf = 1
-  while first_leaf < catalog.kinds.size { first_leaf *= 2 }
-
-  measures = catalog.capacity.size
   var stock = Stock {
     counts: catalog.kinds.map(kind => kind.groups.size),
-    smallest: List.filled(2 * first_leaf * measures, Int.max_value()),
-    first_leaf,
-    measures,
+    smallest: MinTree(catalog.kinds.size, catalog.capacity.size),
   }
 
   for kind in 0..catalog.kinds.size { stock.update_index(catalog, kind) }
@@ -74,16 +66,16 @@ pub fn Stock.first_fit_in(
     if start == @counts.size { return none }
   }
 
-  var node = @first_leaf + start
+  var node = @smallest.first_leaf + start
   loop {
     @steps += 1
-    if fits(@smallest[node * @measures..(node + 1) * @measures], room) {
-      if node < @first_leaf {
+    if fits(@smallest.row(node), room) {
+      if node < @smallest.first_leaf {
         node *= 2
         continue
       }
 
-      kind = node - @first_leaf
+      kind = node - @smallest.first_leaf
       if kind >= @counts.size { return none }
       if @counts[kind] > bin.held[kind] and not bin.conflicts_with(kind) { return kind }
     }
@@ -106,11 +98,6 @@ pub fn Stock.fill(edit self, catalog: Catalog, edit bin: OpenBin, from: Int) {
 
 fn Stock.update_index(edit self, catalog: Catalog, kind: Int) {
   for measure, size in catalog.kinds[kind].sizes {
-    var node = @first_leaf + kind, least = if @counts[kind] > 0 { size } else { Int.max_value() }
-    while node > 0 and @smallest[node * @measures + measure] != least {
-      @smallest[node * @measures + measure] = least
-      least = min(least, @smallest[(node ^ 1) * @measures + measure])
-      node /= 2
-    }
+    @smallest.set(kind, measure, if @counts[kind] > 0 { size } else { vacant })
   }
 }
