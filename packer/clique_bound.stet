@@ -2,8 +2,7 @@
 // marked apart or just too large. Cliques are grown greedily, so there may be a larger one.
 
 import ./catalog { Catalog }
-import ./open_bin { OpenBin }
-import ./stock { Stock }
+import ./size_index { SizeIndex }
 
 // Returns the numbers of a clique's groups.
 pub fn find_clique(catalog: Catalog) -> List<Int> {
@@ -17,22 +16,20 @@ pub fn find_clique(catalog: Catalog) -> List<Int> {
 
 // Grows a clique from the favorite kinds and then from the largest.
 fn grow_clique(catalog: Catalog, favorites: [Int]) -> List<Int> {
-  var candidates = Stock(catalog), bin = OpenBin(catalog), clique = List<Int>()
+  var candidates = SizeIndex(catalog), clique = List<Int>()
   for member in favorites + List.filled_by(catalog.kinds.size, kind => kind) {
     if candidates.counts[member] == 0 { continue }
 
-    bin.add(catalog, member)
-    var from = 0
-    while candidates.first_fit(catalog, bin, from) is some(companion) {
-      candidates.remove_kind(catalog, companion)
-      from = companion + 1
+    sizes = catalog.kinds[member].sizes
+    room = List.filled_by(sizes.size, measure => catalog.capacity[measure] - sizes[measure])
+    candidates.start_pass()
+    while candidates.next_fit(room) is some(kind) {
+      if not catalog.are_apart(member, kind) { candidates.remove_kind(kind) }
     }
-
-    bin.clear(catalog)
 
     // If the member's own kind wasn't ruled out, then each of its groups needs a bin.
     clique.extend(catalog.kinds[member].groups[..max(1, candidates.counts[member])])
-    candidates.remove_kind(catalog, member)
+    candidates.remove_kind(member)
   }
 
   clique

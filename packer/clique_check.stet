@@ -4,6 +4,7 @@
 // halved again and again, and each half only keeps the rivals that might fit beside one of its own.
 
 import ./groups { Group }
+import ./halving { halving_measures }
 import ./open_bin { fits }
 
 // With many measures, halving so few members seldom rules out enough rivals to pay for itself.
@@ -39,7 +40,8 @@ pub fn is_clique(capacity: [Int], groups: [Group], members: [Int]) -> Bool {
     is_listed[member] = true
   }
 
-  all_clash(capacity, groups, members, members, 0)
+  measures = halving_measures(capacity, members.map(member => groups[member].sizes[..]))
+  all_clash(capacity, groups, members, members, measures)
 }
 
 // Each member clashes with each rival that has a higher number.
@@ -49,7 +51,14 @@ pub spec fn clash_with(capacity: [Int], groups: [Group], members: [Int], rivals:
   }
 }
 
-fn all_clash(capacity: [Int], groups: [Group], members: [Int], rivals: [Int], depth: Int) -> Bool {
+// `measures` has the measure to halve by at this depth, and at each deeper one.
+fn all_clash(
+  capacity: [Int],
+  groups: [Group],
+  members: [Int],
+  rivals: [Int],
+  measures: [Int],
+) -> Bool {
   proved require have_sizes_for(groups, capacity)
   proved require every member in members { 0 <= member < groups.size }
   proved require every rival in rivals { 0 <= rival < groups.size }
@@ -66,10 +75,10 @@ fn all_clash(capacity: [Int], groups: [Group], members: [Int], rivals: [Int], de
   }
 
   var sorted = copy members
-  sorted.sort_by_int(member => groups[member].sizes[depth % capacity.size])
+  sorted.sort_by_int(member => groups[member].sizes[measures[0]])
   half = sorted.size / 2
-  all_clash(capacity, groups, sorted[..half], near, depth + 1)
-    and all_clash(capacity, groups, sorted[half..], near, depth + 1)
+  all_clash(capacity, groups, sorted[..half], near, measures[1..])
+    and all_clash(capacity, groups, sorted[half..], near, measures[1..])
 }
 
 fn clashes_with_later(capacity: [Int], groups: [Group], member: Int, rivals: [Int]) -> Bool {

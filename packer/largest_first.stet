@@ -1,19 +1,24 @@
 // The first packing, which is known as first-fit decreasing.
 
 import ./catalog { Catalog, Load }
-import ./open_bin { OpenBin }
-import ./stock { Stock }
+import ./open_bin { OpenBin, fits }
+import ./size_index { SizeIndex }
 
 // Fills one bin at a time, always with the largest group that it will still accept.
 pub fn pack_largest_first(catalog: Catalog) -> List<Load> {
-  var stock = Stock(catalog), bin = OpenBin(catalog), loads = List<Load>()
-  for largest in 0..catalog.kinds.size {
-    while stock.counts[largest] > 0 {
-      stock.fill(catalog, edit bin, largest)
-      loads.push(bin.load)
-      stock.remove(catalog, bin.load)
-      bin.clear(catalog)
+  var left = SizeIndex(catalog), bin = OpenBin(catalog), loads = List<Load>()
+  while not left.is_empty() {
+    left.start_pass()
+    while left.next_fit(bin.spare) is some(kind) {
+      sizes = catalog.kinds[kind].sizes
+      while left.counts[kind] > 0 and not bin.conflicts_with(kind) and fits(sizes, bin.spare) {
+        bin.add(catalog, kind)
+        left.remove(kind, 1)
+      }
     }
+
+    loads.push(bin.load)
+    bin.clear(catalog)
   }
 
   loads

@@ -25,3 +25,7 @@ pub fn MinTree.set(edit self, leaf: Int, column: Int, value: Int) {
     node /= 2
   }
 }
+
+pub fn MinTree.vacate(edit self, leaf: Int) {
+  for column in 0..@columns { @set(leaf, column, vacant) }
+}

@@ -38,11 +38,6 @@ pub fn Stock.put_back(edit self, catalog: Catalog, load: [Int]) {
   }
 }
 
-pub fn Stock.remove_kind(edit self, catalog: Catalog, kind: Int) {
-  @counts[kind] = 0
-  @update_index(catalog, kind)
-}
-
 // Returns the first kind, starting at `from`, that has another group that the bin would accept.
 pub fn Stock.first_fit(edit self, catalog: Catalog, bin: OpenBin, from: Int) -> Int? {
   @first_fit_in(catalog, bin, bin.spare, from)

@@ -7,8 +7,9 @@ import tasks { Limits }
 const item_count = 100_000
 const capacity = 1_000_000
 
-// The slowest shape takes about a fifth of this.
-const first_packing_limits = Limits { cpu: :total(5s) }
+// The slowest shapes take about a fifth of these. The second is for a million numbers or more.
+const time_limit = Limits { cpu: :total(5s) }
+const longer_time_limit = Limits { cpu: :total(10s) }
 
 // Each item is near one of a few lines, whose ends all have the same total. So the measures trade
 // off, and an item's weight says little about where it fits.
@@ -37,6 +38,15 @@ fn deal(quarters: Int, measures: Int, edit rng: random.Rng) -> List<Int> {
   sizes
 }
 
+// Puts some measures that never run out before the others, which shouldn't add much time.
+fn with_slack_measures(problem: Problem) -> Problem {
+  var rng = random.new(0)
+  Problem {
+    capacity: List.filled(8, capacity) + problem.capacity,
+    items: problem.items.map(sizes => List.filled_by(8, _ => rng.below(100)) + sizes),
+  }
+}
+
 fn pack_within(limits: Limits, name: Str, problem: Problem, max_steps: Int) {
   start = Clock.monotonic()
   packing = tasks.isolated(limits: limits, () => pack(problem, max_steps)) catch e {
@@ -49,6 +59,10 @@ fn pack_within(limits: Limits, name: Str, problem: Problem, max_steps: Int) {
 
 fn main() {
   for seed in 0..24 {
-    pack_within(first_packing_limits, "trade_offs({seed})", trade_offs(seed), 0)
+    problem = trade_offs(seed)
+    pack_within(time_limit, "trade_offs({seed})", problem, 0)
+    if seed % 3 == 0 {
+      pack_within(longer_time_limit, "and with slack", with_slack_measures(problem), 0)
+    }
   }
 }
