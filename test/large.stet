@@ -57,4 +57,15 @@ fn main() {
 
   paired = tasks.isolated(limits: tasks.Limits { cpu: :total(5s) }, () => pack(lopsided, 0))
   check(paired.bins.size == item_count / 2, "lopsided jobs are paired up")
+
+  // Each of these can share a bin with only two or three of the others.
+  var loners = Problem { capacity: [10], items: List<List<Int>>.filled(2000, [1]) }
+  for item in 0..loners.items.size {
+    for other in 0..item {
+      if rng.chance(0.999) { loners.apart.push((item, other)) }
+    }
+  }
+
+  spread = tasks.isolated(limits: tasks.Limits { cpu: :total(10s) }, () => pack(loners, 0))
+  check(spread.lower_bound > 1000, "a clique is found among two million pairs")
 }
