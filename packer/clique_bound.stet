@@ -4,6 +4,10 @@
 import ./catalog { Catalog }
 import ./size_index { SizeIndex }
 
+// Growing one seed may look up every conflict, so a large problem has no time to try them all.
+const base_lookups = 10_000_000
+const lookups_per_conflict = 10
+
 // Returns the numbers of a clique's groups.
 pub fn find_clique(catalog: Catalog) -> List<Int> {
   by_size = grow_clique(catalog, [])
@@ -41,7 +45,10 @@ fn largest_marked_clique(catalog: Catalog) -> List<Int> {
   seeds = List.filled_by(degrees.size, kind => kind).filter(kind => degrees[kind] > 0)
 
   var best = List<Int>(), best_size = 0, was_tried = List.filled(degrees.size, false)
+  var lookups_left =
+    base_lookups + lookups_per_conflict * catalog.kinds.sum(kind => kind.conflicts.size)
   for seed in seeds.sorted_by(kind => -degrees[kind]) {
+    if lookups_left <= 0 { break }
     if was_tried[seed] or degrees[seed] < best_size { continue }
 
     var candidates = catalog.kinds[seed].conflicts.sorted_by(kind => degrees[kind])
@@ -51,6 +58,7 @@ fn largest_marked_clique(catalog: Catalog) -> List<Int> {
       members.push(member)
       was_tried[member] = true
       size += if catalog.are_apart(member, member) { catalog.kinds[member].groups.size } else { 1 }
+      lookups_left -= candidates.size
       candidates.retain(kind => kind != member and catalog.are_apart(member, kind))
     }
 
