@@ -68,4 +68,14 @@ fn main() {
 
   spread = tasks.isolated(limits: tasks.Limits { cpu: :total(10s) }, () => pack(loners, 0))
   check(spread.lower_bound > 1000, "a clique is found among two million pairs")
+
+  // The search goes thousands of bins deep here, and each bin could be filled in many other ways.
+  models = List.filled_by(60, _ => List.filled_by(20, _ => 100 + rng.below(301)))
+  fleet = Problem {
+    capacity: List.filled(20, 1000),
+    items: List.filled_by(item_count, item => models[item % models.size]),
+  }
+
+  deep = tasks.isolated(limits: tasks.Limits { memory: 200 << 20 }, () => pack(fleet, 200_000_000))
+  check(deep.bins.size < pack(fleet, 0).bins.size, "a deep search tightens a fleet's packing")
 }
