@@ -17,6 +17,10 @@ const default_batch_steps = 10_000
 // Remembering a load that failed only saves time, so a long search stops before it fills memory.
 const most_groups_to_remember = 1_000_000
 
+// Every level keeps the rest of its batch, and the load that it had reached. Once those have this
+// many numbers in all, a batch stops at its first completion, so a deep search can't fill memory.
+const most_numbers_in_levels = 2_000_000
+
 pub type Search {
   pub readonly bin_limit: Int,
   batch_steps: Int,
@@ -35,10 +39,14 @@ pub type Search {
   refuted: Set<Load> = Set(),
   // How many more groups the loads in `refuted` may have.
   memory_left: Int = most_groups_to_remember,
+  // How many more numbers the levels' `untried` and `progress` may have.
+  room_for_levels: Int = most_numbers_in_levels,
   own_steps: Int = 0,
 }
 
 data Completion { load: Load, spare: List<Int> }
+
+fn Completion.number_count(self) -> Int { @load.size + @spare.size }
 
 // The choices for one bin. Its completions are found depth first, with larger groups first.
 data Level {
@@ -51,6 +59,14 @@ data Level {
 }
 
 type Progress = not_started | reached(Load) | done
+
+fn Progress.number_count(self) -> Int {
+  if self is :reached(load) { load.size } else { 0 }
+}
+
+fn Level.number_count(self) -> Int {
+  @progress.number_count() + @untried.sum(completion => completion.number_count())
+}
 
 pub type Outcome = found(List<Load>) | impossible | paused
 
@@ -102,6 +118,7 @@ pub fn Search.run(edit self, catalog: Catalog, steps: Int) -> Outcome {
       if depth == 0 { return :impossible }
       @back_up(catalog)
     } else if @levels[depth].untried.pop() is some(completion) {
+      @room_for_levels += completion.number_count()
       @close_bin(catalog, completion)
       largest = @largest_left(@levels[depth].largest)
       @levels.push(Level { largest })
@@ -143,6 +160,7 @@ fn Search.close_bin(edit self, catalog: Catalog, take completion: Completion) {
 // Gives up on the last level, and so on the bin that led to it.
 fn Search.back_up(edit self, catalog: Catalog) {
   level = @levels.pop() else panic("the search has a level to give up on")
+  @room_for_levels += level.number_count()
   for load in level.failed {
     _ = @refuted.swap_remove(load)
     @memory_left += load.size
@@ -173,6 +191,8 @@ fn Search.find_batch(edit self, catalog: Catalog, depth: Int) {
   // Each pass drops the last group, and tries later kinds in its place. The first group stays.
   start = @steps()
   while @bin.load.size > 1 and @steps() - start < @batch_steps {
+    if @room_for_levels <= 0 and not batch.is_empty() { break }
+
     @own_steps += 1
     dropped = @bin.remove_last(catalog)
     kind = @stock.first_fit(catalog, @bin, dropped + 1) else continue
@@ -183,7 +203,10 @@ fn Search.find_batch(edit self, catalog: Catalog, depth: Int) {
   batch.sort_by(completion => weight_of(completion.spare, catalog.capacity))
   batch.reverse()
   @levels[depth].untried = batch
-  @levels[depth].progress = if @bin.load.size > 1 { :reached(@bin.load) } else { :done }
+
+  progress: Progress = if @bin.load.size > 1 { :reached(@bin.load) } else { :done }
+  @room_for_levels += @levels[depth].progress.number_count() - progress.number_count()
+  @levels[depth].progress = progress
   @bin.clear(catalog)
 }
 
@@ -192,7 +215,9 @@ fn Search.complete_bin(edit self, catalog: Catalog, kind: Int, edit batch: List<
   @bin.add(catalog, kind)
   @stock.fill(catalog, edit @bin, kind)
   if @is_worth_trying(catalog) {
-    batch.push(Completion { load: @bin.load, spare: @bin.spare })
+    completion = Completion { load: @bin.load, spare: @bin.spare }
+    @room_for_levels -= completion.number_count()
+    batch.push(completion)
   }
 }
 
