@@ -66,7 +66,8 @@ The claims are at the top of `pack`, in fewest_bins.stet. They say nothing about
 or never ends.
 
 **Proved,** for every call that returns:
-- A problem is refused exactly when it has one of the mistakes above.
+- A problem is refused exactly when it has one of the mistakes above, and the `ProblemError` names
+  one that it really has.
 - Each item is listed exactly once, in a bin or as unplaceable. A bin's items and the unplaceable
   items are in ascending order.
 - A bin's spare room is exactly its capacity less its items.
@@ -92,5 +93,4 @@ bug in this package, and `pack` would panic:
 - How good the packing and the bound are. The proofs would allow a poor packing or a bound of 0,
   with the verdict `:out_of_steps`.
 - The search spends about `max_steps` before it gives up, and the same call gives the same answer.
-- A `ProblemError` names the right mistake.
 - No bin is empty, and `pack` ends without a panic.

@@ -31,6 +31,7 @@ export const default_max_steps = 100_000_000
 export fn pack(problem: Problem, max_steps: Steps = default_max_steps) -> Packing
     fails ProblemError {
   claim succeeds == problem.is_well_formed()
+  claim if fails ProblemError(error) { problem.has_mistake(error) }
   claim if succeeds { result.lists_each_item_once(problem) }
   claim if succeeds { result.lists_items_in_order() }
   claim if succeeds {

@@ -47,9 +47,23 @@ pub spec fn Problem.is_well_formed(self) -> Bool {
 
 pub spec fn Problem.has_item(self, item: Int) -> Bool { 0 <= item < @items.size }
 
+// Whether what this error says of the problem is true.
+pub spec fn Problem.has_mistake(self, error: ProblemError) -> Bool {
+  match error {
+    :no_measures => @capacity.is_empty()
+    :negative_capacity(measure) => @capacity.get(measure) is some(limit) and limit < 0
+    :wrong_measure_count(item) => @has_item(item) and @items[item].size != @capacity.size
+    :negative_size(item) => @has_item(item) and any size in @items[item] { size < 0 }
+    :unknown_item(item) => not @has_item(item)
+      and any pair in @together + @apart { pair.0 == item or pair.1 == item }
+    :apart_from_itself(item) => @apart.has((item, item))
+  }
+}
+
 // Fails with the first mistake in the problem, if it has one.
 pub fn Problem.validate(self) fails ProblemError {
   claim succeeds == @is_well_formed()
+  claim if fails ProblemError(error) { @has_mistake(error) }
 
   if @capacity.is_empty() { fail :no_measures }
   if @capacity.find_where(limit => limit < 0) is some(measure) { fail :negative_capacity(measure) }
