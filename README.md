@@ -79,7 +79,7 @@ or never ends.
 
 **Checked on every call,** by steps that are proved to let no breach through. A breach would be a
 bug in this package, and `pack` would panic:
-- Every item was given a place, and no bin is over any capacity.
+- Every item was given a place, and no bin is empty or over any capacity.
 - Items marked apart never share a bin, and items marked together are never split.
 - The other bound counts groups of which no two can share a bin. Whenever it's the higher of the
   two, those groups are checked. So no packing beats the `lower_bound` that's returned, and one with
@@ -93,4 +93,4 @@ bug in this package, and `pack` would panic:
 - How good the packing and the bound are. The proofs would allow a poor packing or a bound of 0,
   with the verdict `:out_of_steps`.
 - The search spends about `max_steps` before it gives up, and the same call gives the same answer.
-- No bin is empty, and `pack` ends without a panic.
+- `pack` ends without a panic.

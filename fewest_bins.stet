@@ -34,6 +34,7 @@ export fn pack(problem: Problem, max_steps: Steps = default_max_steps) -> Packin
   claim if fails ProblemError(error) { problem.has_mistake(error) }
   claim if succeeds { result.lists_each_item_once(problem) }
   claim if succeeds { result.lists_items_in_order() }
+  claim if succeeds { result.has_no_empty_bin() }
   claim if succeeds {
     every bin in result.bins { bin.is_within_capacity(problem) }
   }
@@ -88,7 +89,7 @@ export fn pack(problem: Problem, max_steps: Steps = default_max_steps) -> Packin
 
   places = place_items(problem.items.size, grouping, catalog, best.loads)
   assemble(problem, places, best.loads.size, bound, best.search_finished) catch _ {
-    panic("the packer keeps every capacity, pair and bound")
+    panic("the packer uses every bin, and keeps every capacity, pair and bound")
   }
 }
 

@@ -45,7 +45,7 @@ pub type Reason =
   | group_marked_apart(first: Int, second: Int)
 
 pub type Place = bin(Int) | nowhere(Reason)
-pub type BrokenRule = capacity | apart | together | lower_bound
+pub type BrokenRule = capacity | apart | together | empty_bin | lower_bound
 
 // Each item is listed exactly once, in a bin or as unplaceable, and nothing else is listed.
 pub spec fn Packing.lists_each_item_once(self, problem: Problem) -> Bool {
@@ -58,6 +58,10 @@ pub spec fn Packing.lists_each_item_once(self, problem: Problem) -> Bool {
 pub spec fn Packing.lists_items_in_order(self) -> Bool {
   (every bin in @bins { bin.items.is_sorted() })
     and every at in 1..@unplaceable.size { @unplaceable[at - 1].item < @unplaceable[at].item }
+}
+
+pub spec fn Packing.has_no_empty_bin(self) -> Bool {
+  every bin in @bins { bin.items.size > 0 }
 }
 
 // In each measure, the bin's items and its spare room add up to the capacity, and it isn't over.
@@ -124,6 +128,7 @@ pub fn assemble(
   }
 
   claim if succeeds { result.lists_items_in_order() }
+  claim if succeeds { result.has_no_empty_bin() }
   claim if succeeds { is_packing(result.bins, problem, result.unplaceable) }
   claim if succeeds { result.lower_bound == lower_bound <= bin_count }
   claim if succeeds {
@@ -164,6 +169,8 @@ pub fn assemble(
       :nowhere(reason) => unplaceable.push(Unplaceable { item, reason })
     }
   }
+
+  if bins.any(bin => bin.items.is_empty()) { fail :empty_bin }
 
   verdict = verdict_for(bin_count == lower_bound, search_finished)
   Packing { bins, unplaceable, lower_bound, verdict }

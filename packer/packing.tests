@@ -16,6 +16,10 @@ test "a proposal that overfills a bin is refused" {
   expect assemble(four_items(), places(0, 0, 0), 1, 1) fails :capacity
 }
 
+test "a proposal that leaves a bin empty is refused" {
+  expect assemble(four_items(), places(2, 2, 0), 3, 1) fails :empty_bin
+}
+
 test "a proposal that breaks a pair is refused" {
   expect assemble(Problem { ..four_items(), apart: [(0, 1)] }, places(1, 1, 0), 2, 1) fails :apart
   expect assemble(
