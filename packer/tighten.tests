@@ -19,14 +19,22 @@ test "a search that's cut short has spent its steps, and few more" (seed: u32, m
 // Enough steps for both methods, if one of them needs this many by itself.
 fn shared_budget(steps_alone: Int) -> Int { 4 * steps_alone + 2000 }
 
-test "what the search settles alone is settled in a few times its steps" (seed: u32) {
-  catalog = catalog_of(random_problem(seed, 10))
+fn expect_settled_promptly(problem: Problem) {
+  catalog = catalog_of(problem)
   first = pack_largest_first(catalog)
   if first.size <= 1 { return }
 
   var alone = Search(catalog, first.size - 1)
   while alone.run(catalog, Int.max_value()) is :found(_) {}
   expect tighten(catalog, first, 1, shared_budget(alone.steps())).search_finished
+}
+
+test "what the search settles alone is settled in a few times its steps" (seed: u32) {
+  expect_settled_promptly(random_problem(seed, 10))
+}
+
+test "a search that ends its turn by finding a packing isn't left behind" {
+  expect_settled_promptly(random_problem(2758047960, 10))
 }
 
 test "what refilling gains alone is gained in a few times its steps" (seed: u32, steps: u16) {
