@@ -39,7 +39,8 @@ pub fn tighten(
 
   var search = Search(catalog, first.size - 1), refill = Refill(catalog, first)
   loop {
-    turn = min(first_turn_steps + refill.steps(), turn_steps)
+    // Refilling stops at about twice the search's steps, even if a find cut that turn short.
+    turn = min(first_turn_steps + 2 * search.steps() - refill.steps(), turn_steps)
     refill.run(catalog, lower_bound, min(turn, max_steps - refill.steps() - search.steps()))
     steps = refill.steps() + search.steps()
     if refill.bin_count() <= lower_bound or steps >= max_steps {
