@@ -5,6 +5,9 @@
   reason, and pack the rest. The other choices were to break a pair, or to refuse the whole problem.
 - **When does a search give up?** The spec allows for one that doesn't finish, but gives no limit.
   The caller sets a number of steps, and not a time, so that a problem always gets the same answer.
+- **Is a tested search enough to call a packing minimal?** The spec says that a finished search is
+  enough, so `is_minimal()` is true for one, though nothing checks at run time that it missed
+  nothing. The other choices are to count only `:meets_bound`, or to prove the search.
 
 ## Rules that must always hold
 1. Each of my items is in exactly one bin, or is reported once as unplaceable.
@@ -25,6 +28,7 @@
 - If an item has several reasons to be unplaceable, it gets the first of these: it's too large
   itself, its group is too large, its group is marked apart. The first such measure or pair is named.
 - A bin's items and the unplaceable items are in ascending order. The bins are in no set order.
-- The bin-by-bin search gets about half of `max_steps`, once that's more than a few hundred. The
-  rest goes on refilling bins, which can tighten a packing but can't show that it's minimal.
+- The bin-by-bin search gets a third of `max_steps` or more, once that's over a few thousand. The
+  rest goes on refilling bins, which can tighten a packing but can't rule out a tighter one.
 - The search may run past `max_steps`, by about 10,000 steps and the work of filling one bin.
+- A negative `max_steps` is the caller's bug, and not a `ProblemError`.

@@ -53,13 +53,15 @@ print([bin.items for bin in packing.bins], packing.is_minimal())
 
 ## How long it takes
 `pack(problem, max_steps: 1_000_000)` limits the search, and 0 skips it. The default of 100 million
-steps takes about a second on a thousand items, and several on 100,000 or with dozens of measures.
-It stops sooner once the packing is known to be minimal, which for 60 items is usually within
-milliseconds. On the generated problems in bench/, 1,000 items end within about 3% of the bound.
+steps takes about a second on a thousand items, several on 100,000 or with dozens of measures, and
+ten with 200 measures. It stops sooner once the packing is known to be minimal, which for 60 items
+is usually within milliseconds. On the generated problems in bench/, 1,000 items end within about 3%
+of the bound. The search's memory levels off, at about 100 MB more than the first packing needs.
 
-The first packing and the bound aren't counted in the steps. For 100,000 items they take 0.05 to
-1.5 seconds. With many measures they grow faster than the items do: a million items with five
-measures take about a minute.
+The first packing and the bound aren't counted in the steps. They take up to about 2 seconds for
+100,000 items in five measures, or for two million pairs. With many measures that all run short,
+they grow faster than the items do: 100,000 items in 20 measures take about 5 seconds, and a million
+in five take about 15.
 
 ## What's proved, checked and tested
 The claims are at the top of `pack`, in fewest_bins.stet. They say nothing about a call that panics
@@ -93,4 +95,5 @@ bug in this package, and `pack` would panic:
 - How good the packing and the bound are. The proofs would allow a poor packing or a bound of 0,
   with the verdict `:out_of_steps`.
 - The search spends about `max_steps` before it gives up, and the same call gives the same answer.
+- Its time and memory, on drawn problems with up to 100,000 items or two million pairs.
 - `pack` ends without a panic.
