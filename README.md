@@ -95,5 +95,6 @@ bug in this package, and `pack` would panic:
 - How good the packing and the bound are. The proofs would allow a poor packing or a bound of 0,
   with the verdict `:out_of_steps`.
 - The search spends about `max_steps` before it gives up, and the same call gives the same answer.
-- Its time and memory, on drawn problems with up to 100,000 items or two million pairs.
+- Its time and memory, on drawn problems with up to 100,000 items or two million pairs. Most of the
+  latter are in slow/many_pairs.stet, which is run by hand.
 - `pack` ends without a panic.

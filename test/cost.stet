@@ -7,7 +7,7 @@ import tasks { Limits }
 const item_count = 100_000
 const capacity = 1_000_000
 
-// The slowest shapes take about a fifth of these. The second is for a million numbers or more.
+// The slowest shapes take about a quarter of these. The second is for those with slack measures.
 const time_limit = Limits { cpu: :total(5s) }
 const longer_time_limit = Limits { cpu: :total(10s) }
 
@@ -47,23 +47,6 @@ fn with_slack_measures(problem: Problem) -> Problem {
   }
 }
 
-// The items are of a few classes, and each two classes have their own chance of being marked apart.
-fn many_pairs(seed: Int) -> Problem {
-  var rng = random.new(seed)
-  classes = 1 + rng.below(3)
-  chances = List.filled_by(2 * classes, _ => [0.002, 0.9, 0.999, 0.9995, 1.0][rng.below(5)])
-  items = List.filled_by(2000, item => List.filled(1, item))
-  var problem = Problem { capacity: [capacity], items }
-  for item in 0..items.size {
-    for other in 0..item {
-      chance = chances[item % classes + other % classes]
-      if rng.chance(chance) { problem.apart.push((item, other)) }
-    }
-  }
-
-  problem
-}
-
 fn pack_within(limits: Limits, name: Str, problem: Problem, max_steps: Int) {
   start = Clock.monotonic()
   packing = tasks.isolated(limits: limits, () => pack(problem, max_steps)) catch e {
@@ -81,9 +64,5 @@ fn main() {
     if seed % 3 == 0 {
       pack_within(longer_time_limit, "and with slack", with_slack_measures(problem), 0)
     }
-  }
-
-  for seed in 0..8 {
-    pack_within(longer_time_limit, "many_pairs({seed})", many_pairs(seed), 0)
   }
 }

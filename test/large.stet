@@ -66,7 +66,8 @@ fn main() {
     }
   }
 
-  spread = tasks.isolated(limits: tasks.Limits { cpu: :total(10s) }, () => pack(loners, 0))
+  // Scripts get a development build, in which this takes about a fifth of its limit.
+  spread = tasks.isolated(limits: tasks.Limits { cpu: :total(40s) }, () => pack(loners, 0))
   check(spread.lower_bound > 1000, "a clique is found among two million pairs")
 
   // The search goes thousands of bins deep here, and each bin could be filled in many other ways.
