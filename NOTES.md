@@ -1,15 +1,14 @@
 # Notes
 ## Open questions about the spec
-- **What if the pairs can't be obeyed?** Items may be tied together and also marked apart, or be too
-  large for one bin when they're added up. We report all of the tied items as unplaceable, with the
-  reason, and pack the rest. The other choices were to break a pair, or to refuse the whole problem.
-- **When does a search give up?** The spec allows for one that doesn't finish, but gives no limit.
-  The caller sets a number of steps, and not a time, so that a problem always gets the same answer.
-- **Is a tested search enough to call a packing minimal?** The spec says that a finished search is
-  enough, so `is_minimal()` is true for one, though nothing checks at run time that it missed
-  nothing. The other choices are to count only `:meets_bound`, or to prove the search.
+- **What's the verdict when the limit on moves holds a repacking back?** The ticket only says that
+  it isn't minimal. `:out_of_steps` would be untrue, so a repacking has a fourth verdict,
+  `:held_by_limit`. It has a type of its own, so that code which matches on a `Verdict` still builds.
+- **What comes first when the repairs alone exceed the limit?** We aim for few moves and then for
+  few bins, so we'd add a bin to save a move. The other choice is the repair with the fewest bins.
 
 ## Rules that must always hold
+These are about packing and repacking alike. For a repacking, "no packing" in 5 and 6 means none
+that keeps my pins, however many moves it would take.
 1. Each of my items is in exactly one bin, or is reported once as unplaceable.
 2. No bin is over any capacity, and the spare room that I'm told of is really there.
 3. Items that I marked apart never share a bin, and items that I marked together are never split.
@@ -17,8 +16,18 @@
 5. No packing of the placeable items has fewer bins than the lower bound.
 6. A packing is only called minimal if it meets the lower bound or the search finished, and then no
    packing has fewer bins.
+7. A pinned item never moves.
+8. I never get more moves than my limit, unless every move is out of a broken bin, and no group
+   whose items all left their bins would fit back in one of those, beside the groups that stayed.
+   A present bin is broken if its items, with everything tied to them, exceed a capacity, include
+   an apart pair, or are now in several bins.
+9. The moves listed are exactly the differences between my present bins and the answer.
 
 ## Other rules
+- A group that's too large for a bin, or is also marked apart, is reported whole as unplaceable,
+  and the rest is packed.
+- The search's limit is in steps, and not in time, so a call always gets the same answer.
+- A finished search counts as minimal, though nothing checks at run time that it missed nothing.
 - The lower bound and the verdict are about the placeable items, so a packing can be minimal even
   though some items are unplaceable.
 - The lower bound is the one from before the search. A search that finishes doesn't raise it.
@@ -27,8 +36,24 @@
 - A pair may be repeated, or be in either order. An item that's together with itself is harmless.
 - If an item has several reasons to be unplaceable, it gets the first of these: it's too large
   itself, its group is too large, its group is marked apart. The first such measure or pair is named.
-- A bin's items and the unplaceable items are in ascending order. The bins are in no set order.
-- The bin-by-bin search gets a third of `max_steps` or more, once that's over a few thousand. The
-  rest goes on refilling bins, which can tighten a packing but can't rule out a tighter one.
+- A bin's items and the unplaceable items are in ascending order. `pack`'s bins are in no set order.
+- In `pack`, the bin-by-bin search gets a third of `max_steps` or more, once that's over a few
+  thousand. The rest goes on refilling bins, which can tighten a packing but can't rule out a
+  tighter one.
 - The search may run past `max_steps`, by about 10,000 steps and the work of filling one bin.
-- A negative `max_steps` is the caller's bug, and not a `ProblemError`.
+- A negative `max_steps` or `max_moves` is the caller's bug, and not a `ProblemError`.
+
+### Repacking
+- It aims for the fewest bins within the limit, and then for few moves. Repairs count as moves.
+- Bins are listed by number, and moves by item. New and unplaceable items aren't moves.
+- A pin holds the item's whole group in the item's present bin.
+- Emptied bins aren't listed. Bins are added only if every present bin stays in use, and take the
+  lowest free numbers. A bin that has only unplaceable items is still a present bin.
+- No move is needless: no group could go to the present bin of one of its items, all else unchanged,
+  and so lower the moves without adding to the bins in use or breaking a capacity, pair or pin.
+- With no broken bin and no new item, nothing moves unless that saves a bin.
+- The lower bound is at least `pack`'s, and at least the number of bins with pins.
+- With no present bins, the number of bins, the bound and the verdict are `pack`'s.
+- A pin may be repeated, and so may an item's present bin if it's the same bin.
+- A mistake in the problem is reported before one in the present bins or pins. When pins can't be
+  kept, the item that's named is a pinned one whose group is part of the trouble.
