@@ -1,0 +1,47 @@
+// Where the caller's items are now, and the test that it makes sense.
+
+pub data Present {
+  // An (item, bin) pair for each item that's in a bin. Bins have the caller's own numbers, from 0
+  // up. An item that isn't listed is new.
+  placed: List<(Int, Int)>,
+  // The items that have to stay in their present bins, each with its whole group.
+  pinned: List<Int> = [],
+}
+
+// Why the present bins or the pins were refused.
+pub type PresentError =
+  | unknown_item_placed(item: Int)
+  | negative_bin(item: Int)
+  | two_present_bins(item: Int)
+  | unknown_item_pinned(item: Int)
+  | new_item_pinned(item: Int)
+
+PresentError is Shown {
+  fn text(self) -> Text {
+    match self {
+      :unknown_item_placed(item) => "item {item} has a present bin, but doesn't exist"
+      :negative_bin(item) => "item {item}'s present bin has a negative number"
+      :two_present_bins(item) => "item {item} has two present bins"
+      :unknown_item_pinned(item) => "item {item} is pinned, but doesn't exist"
+      :new_item_pinned(item) => "item {item} is pinned, but has no present bin"
+    }
+  }
+}
+
+// Returns each item's present bin, or fails with the first mistake.
+pub fn Present.bins_by_item(self, item_count: Size) -> List<Int?> fails PresentError {
+  var bins = List<Int?>.filled(item_count, none)
+  for (item, bin) in @placed {
+    if not 0 <= item < item_count { fail :unknown_item_placed(item) }
+    if bin < 0 { fail :negative_bin(item) }
+    if bins[item] is some(other) and other != bin { fail :two_present_bins(item) }
+    bins[item] = bin
+  }
+
+  for item in @pinned {
+    if not 0 <= item < item_count { fail :unknown_item_pinned(item) }
+    if bins[item] is none { fail :new_item_pinned(item) }
+  }
+
+  bins
+}
