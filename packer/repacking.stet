@@ -1,0 +1,114 @@
+// What a caller who repacks gets back, and the only code that builds it.
+//
+// As with a packing, the rest of the package just proposes a place for each item. This module lists
+// the moves, and refuses a proposal that breaks a pin, so its claims hold whatever is proposed.
+
+import ./packing { BrokenRule, Place, Unplaceable, Verdict, assemble }
+import ./present { Present, PresentError }
+import ./problem { Problem }
+
+pub data Repacking {
+  // In ascending order of their numbers.
+  bins: List<NumberedBin>,
+  // The items that end in another bin than their present one, in ascending order. Only the end
+  // state keeps the capacities and pairs, so this isn't an order in which it's safe to move them.
+  moves: List<Move>,
+  // The items that are in no bin, in ascending order.
+  unplaceable: List<Unplaceable>,
+  // No packing of the placeable items that keeps the pins has fewer bins than this.
+  lower_bound: Int,
+  verdict: RepackVerdict,
+}
+
+pub data NumberedBin {
+  number: Int,
+  // The items in this bin, in ascending order.
+  items: List<Int>,
+  // The room that's left in each measure.
+  spare: List<Int>,
+}
+
+pub data Move { item: Int, from: Int, to: Int }
+
+// What's known about whether fewer bins would keep the pins, however many moves that took. The
+// first three mean what they do for a packing.
+pub type RepackVerdict =
+  | meets_bound
+  | search_finished
+  | out_of_steps
+  // Fewer bins would do, but no way to reach them was found within the limit on moves.
+  | held_by_limit
+
+// Whether it's certain that no packing that keeps the pins has fewer bins.
+export fn Repacking.is_minimal(self) -> Bool { @verdict is :meets_bound | :search_finished }
+
+pub data Proposal {
+  // Each item's place. A bin is known here by its position in `numbers`.
+  places: List<Place>,
+  numbers: List<Int>,
+  // Whether a search ruled out fewer bins.
+  search_finished: Bool = false,
+  // Whether fewer bins were found, but took too many moves.
+  is_held_by_limit: Bool = false,
+}
+
+pub type BrokenPromise = bin_order | pin
+
+// Builds the repacking that puts each item in its place.
+pub fn assemble_repacking(
+  problem: Problem,
+  present: Present,
+  proposal: Proposal,
+  lower_bound: Int,
+) -> Repacking fails BrokenRule | BrokenPromise | PresentError {
+  require proposal.places.size == problem.items.size
+  proved require problem.is_well_formed()
+
+  (places, numbers) = (proposal.places, proposal.numbers)
+  packing = assemble(problem, places, numbers.size, lower_bound, proposal.search_finished)
+  for at in 1..numbers.size {
+    if numbers[at - 1] >= numbers[at] { fail BrokenPromise.bin_order }
+  }
+
+  starts = present.bins_by_item(problem.items.size)
+  ends = places.map(place => end_of(place, numbers))
+  if present.pinned.any(item => ends[item] != starts[item]) { fail BrokenPromise.pin }
+
+  bins = List.filled_by(numbers.size, at => {
+    NumberedBin {
+      number: numbers[at],
+      items: packing.bins[at].items,
+      spare: packing.bins[at].spare,
+    }
+  })
+
+  Repacking {
+    bins,
+    moves: differences(starts, ends),
+    unplaceable: packing.unplaceable,
+    lower_bound,
+    verdict: verdict_for(packing.verdict, proposal.is_held_by_limit),
+  }
+}
+
+fn end_of(place: Place, numbers: [Int]) -> Int? {
+  if place is :bin(at) { numbers[at] } else { none }
+}
+
+fn differences(starts: [Int?], ends: [Int?]) -> List<Move> {
+  var moves = List<Move>()
+  for item, start in starts {
+    if start is some(from) and ends[item] is some(to) and from != to {
+      moves.push(Move { item, from, to })
+    }
+  }
+
+  moves
+}
+
+table verdict_for(verdict: Verdict, is_held_by_limit: Bool) -> RepackVerdict {
+  :meets_bound     | _     => :meets_bound
+  :search_finished | _     => :search_finished
+  :out_of_steps    | false => :out_of_steps
+  :out_of_steps    | true  => :held_by_limit
+}
