@@ -20,7 +20,16 @@ pub data Catalog { capacity: List<Int>, kinds: List<Kind> }
 pub type Load = List<Int>
 
 pub fn Catalog.new(capacity: [Int], groups: [Group]) -> Catalog {
-  var kinds = interchangeable_sets(groups).map(numbers => {
+  catalog_from(capacity, groups, interchangeable_sets(groups))
+}
+
+// Makes each group a kind of its own, for work in which it matters where a group came from.
+pub fn Catalog.with_one_group_each(capacity: [Int], groups: [Group]) -> Catalog {
+  catalog_from(capacity, groups, List.filled_by(groups.size, number => List.filled(1, number)))
+}
+
+fn catalog_from(capacity: [Int], groups: [Group], sets: [List<Int>]) -> Catalog {
+  var kinds = sets.map(numbers => {
     sizes = groups[numbers[0]].sizes
     Kind { sizes, weight: weight_of(sizes, capacity), conflicts: [], groups: numbers }
   })

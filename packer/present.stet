@@ -15,6 +15,11 @@ pub type PresentError =
   | two_present_bins(item: Int)
   | unknown_item_pinned(item: Int)
   | new_item_pinned(item: Int)
+  // The rest are pins that can't be kept. Each names a pinned item.
+  | unplaceable_item_pinned(item: Int)
+  | group_pinned_in_two_bins(item: Int)
+  | pins_over_capacity(item: Int)
+  | pins_marked_apart(item: Int)
 
 PresentError is Shown {
   fn text(self) -> Text {
@@ -24,6 +29,12 @@ PresentError is Shown {
       :two_present_bins(item) => "item {item} has two present bins"
       :unknown_item_pinned(item) => "item {item} is pinned, but doesn't exist"
       :new_item_pinned(item) => "item {item} is pinned, but has no present bin"
+      :unplaceable_item_pinned(item) => "item {item} is pinned, but fits in no bin"
+      :group_pinned_in_two_bins(item) => "item {item}'s group is pinned in two bins"
+      :pins_over_capacity(item) =>
+        "item {item}'s group doesn't fit beside the other pins in its bin"
+      :pins_marked_apart(item) =>
+        "item {item}'s group is marked apart from another pinned in its bin"
     }
   }
 }

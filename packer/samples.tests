@@ -3,10 +3,26 @@
 import random
 import ./catalog { Catalog }
 import ./groups { group_items }
+import ./present { Present }
 import ./problem { Problem }
+import ./site { Site }
 
 pub fn catalog_of(problem: Problem) -> Catalog {
   Catalog(problem.capacity, group_items(problem).groups)
+}
+
+pub fn site_of(problem: Problem, present: Present) -> Site {
+  Site(problem, group_items(problem).groups, present)
+}
+
+// A problem in one measure, with a capacity of 10.
+pub fn tens(sizes: [Int]) -> Problem {
+  Problem { capacity: [10], items: sizes.map(size => List.filled(1, size)) }
+}
+
+// Has the first items in these bins. Any later ones are new.
+pub fn in_bins(bins: [Int], pinned: [Int] = []) -> Present {
+  Present { placed: List.filled_by(bins.size, item => (item, bins[item])), pinned }
 }
 
 // Makes a well-formed problem. It may have repeated sizes, zeros, items that are too large, and

@@ -1,0 +1,87 @@
+// The groups and the bins that they're in now, which is all that stays fixed during a repacking.
+//
+// From here on, groups are numbered largest first, and present bins from 0 with no gaps. A group's
+// homes are the present bins of its items, so a new group has none, and one that's split has
+// several.
+
+import ./catalog { Catalog }
+import ./groups { Group }
+import ./open_bin { fits }
+import ./present { Present, PresentError }
+import ./problem { Problem }
+
+pub data Site {
+  // Has a kind for each group, whose number is the group's.
+  catalog: Catalog,
+  // Each item's group, unless it's unplaceable.
+  group_of: List<Int?>,
+  origins: List<Origin>,
+  // The caller's number for each present bin, in ascending order.
+  numbers: List<Int>,
+}
+
+// Where a group is now.
+pub data Origin {
+  // In ascending order of their bins.
+  homes: List<Home> = [],
+  // How many of its items have a present bin.
+  placed: Int = 0,
+  // The bin that it has to stay in.
+  pin: Int? = none,
+}
+
+// `items` is how many of a group's items are in the bin.
+pub data Home { bin: Int, items: Int }
+
+pub fn Site.new(problem: Problem, groups: [Group], present: Present) -> Site fails PresentError {
+  starts = present.bins_by_item(problem.items.size)
+  var numbers = starts.filter_map(start => start).sorted()
+  numbers.dedup()
+  bins = starts.map(start => start.map(number => numbers.partition_point(each => each < number)))
+
+  catalog = Catalog.with_one_group_each(problem.capacity, groups)
+  var group_of = List<Int?>.filled(problem.items.size, none), origins = List<Origin>()
+  for group, kind in catalog.kinds {
+    items = groups[kind.groups[0]].items
+    for item in items { group_of[item] = group }
+    origins.push(origin_from(items.filter_map(item => bins[item]).sorted()))
+  }
+
+  var site = Site { catalog, group_of, origins, numbers }
+  site.add_pins(present.pinned, bins)
+  site
+}
+
+fn origin_from(sorted_bins: [Int]) -> Origin {
+  var origin = Origin { placed: sorted_bins.size }
+  for run in sorted_bins.chunks_by(bin => bin) {
+    origin.homes.push(Home { bin: run[0], items: run.size })
+  }
+
+  origin
+}
+
+fn Site.add_pins(edit self, pinned: [Int], bins: [Int?]) fails PresentError {
+  var spare = List.filled(@numbers.size, @catalog.capacity)
+  for item in pinned {
+    bin = bins[item] else panic("a pinned item has a present bin")
+    group = @group_of[item] else fail :unplaceable_item_pinned(item)
+    if @origins[group].pin is some(pin) {
+      if pin != bin { fail :group_pinned_in_two_bins(item) }
+      continue
+    }
+
+    kind = @catalog.kinds[group]
+    if not fits(kind.sizes, spare[bin]) { fail :pins_over_capacity(item) }
+    if kind.conflicts.any(other => @origins[other].pin == bin) { fail :pins_marked_apart(item) }
+    for measure, size in kind.sizes { spare[bin][measure] -= size }
+    @origins[group].pin = bin
+  }
+}
+
+// How many of the group's items are in this bin now, and so needn't move if it ends there.
+pub fn Site.items_at_home(self, group: Int, bin: Int) -> Int {
+  homes = @origins[group].homes
+  at = homes.partition_point(home => home.bin < bin)
+  if homes.get(at) is some(home) and home.bin == bin { home.items } else { 0 }
+}
