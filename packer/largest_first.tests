@@ -38,3 +38,10 @@ test "a bin with all the room that an Int holds isn't offered groups that have r
 
   expect pack_largest_first(catalog) == [[0, 2], [1], [1]]  // Kind 1 is the pair that stays apart.
 }
+
+test "bins that are started are filled first, in their order" {
+  catalog =
+    catalog_of(Problem { capacity: [10], items: [[8], [7], [4], [4], [2]], apart: [(1, 4)] })
+  expect pack_largest_first(catalog, [[1], [2]]) == [[1], [2, 2, 3], [0]]
+  expect pack_largest_first(catalog, [[0, 3], [1], [2, 2], []]) == [[0, 3], [1], [2, 2], []]
+}

@@ -1,0 +1,29 @@
+// The first answer, which only moves what no longer fits where it is.
+
+import ./catalog { weight_of }
+import ./largest_first { pack_largest_first }
+import ./layout { Layout }
+import ./settle { settle }
+import ./site { Site }
+
+// Returns a layout in which no group that left its homes would fit back beside those that stayed.
+// So nothing leaves a bin that isn't broken, and it's an answer whatever the limit on moves.
+pub fn repair(site: Site) -> Layout {
+  var layout = Layout(site)
+  settle(site, edit layout, may_reopen: true)
+  place_the_rest(site, edit layout)
+  layout
+}
+
+// Fills the fullest bins first, which leaves the emptiest easy to close. Added bins come last.
+fn place_the_rest(site: Site, edit layout: Layout) {
+  var bins = List.filled_by(site.numbers.size, bin => bin)
+  bins.sort_by(bin => {
+    (layout.loads[bin].is_empty(), weight_of(layout.spare[bin], site.catalog.capacity))
+  })
+
+  for at, load in pack_largest_first(site.catalog, bins.map(bin => layout.loads[bin])) {
+    bin = bins.get(at) else layout.add_bin(site)
+    for group in load { layout.put(site, group, bin) }
+  }
+}
