@@ -1,0 +1,54 @@
+// Turns pins into pairs and sizes, so that plain packing's bounds and search keep them too.
+//
+// Bins are alike but for their numbers, so pins only say which items share a bin and which don't.
+// The items that are pinned in one bin are marked together. Marking the others apart could take a
+// pair for every two bins, so instead there's one more measure, which each bin's first pin fills.
+
+import ./catalog { Catalog }
+import ./clique_bound { find_clique }
+import ./groups { Group, Grouping, group_items }
+import ./lower_bound { lower_bound }
+import ./problem { Problem }
+
+// The problem with its pins, in the form that the search takes. With no pins, it's just the
+// problem.
+pub data Pinned { groups: List<Group>, catalog: Catalog, lower_bound: Int }
+
+// `starts` has each item's present bin. The pins have to be ones that can be kept.
+pub fn Pinned.new(problem: Problem, grouping: Grouping, pinned: [Int], starts: [Int?]) -> Pinned {
+  plain = with_bound(problem, grouping)
+  if pinned.is_empty() { return plain }
+
+  tied = with_pins(problem, pinned, starts)
+  tied_grouping = group_items(tied)
+  if tied_grouping.unplaceable != grouping.unplaceable { panic("the pins can be kept") }
+
+  // The bounds are found greedily, so joining groups can lower them.
+  held = with_bound(tied, tied_grouping)
+  Pinned { ..held, lower_bound: max(held.lower_bound, plain.lower_bound) }
+}
+
+fn with_bound(problem: Problem, grouping: Grouping) -> Pinned {
+  catalog = Catalog(problem.capacity, grouping.groups)
+  bound = lower_bound(problem, grouping, find_clique(catalog)) catch _ {
+    panic("no two groups in the clique that's found can share a bin")
+  }
+
+  Pinned { groups: grouping.groups, catalog, lower_bound: bound }
+}
+
+fn with_pins(problem: Problem, pinned: [Int], starts: [Int?]) -> Problem {
+  var first_in = Map<Int?, Int>(), ties = List<(Int, Int)>()
+  for item in pinned {
+    ties.push((first_in.get_or_insert(starts[item], item), item))
+  }
+
+  Problem {
+    capacity: problem.capacity + [1],
+    items: List.filled_by(problem.items.size, item => {
+      problem.items[item] + [Int(first_in.get(starts[item]) == item)]
+    }),
+    together: problem.together + ties,
+    apart: problem.apart,
+  }
+}
