@@ -1,4 +1,5 @@
-// Packs weighted items into as few identical bins as it can.
+// Packs weighted items into as few identical bins as it can, from empty bins or from where they
+// are.
 
 pub module
 
@@ -8,9 +9,14 @@ import ./packer/groups { Grouping, group_items }
 import ./packer/largest_first { pack_largest_first }
 import ./packer/lower_bound { lower_bound }
 import ./packer/packing as packings { Place, assemble, fits_nowhere, is_packing }
+import ./packer/pinned { Pinned }
+import ./packer/plan { plan }
+import ./packer/present as presents
 import ./packer/problem as problems
 import ./packer/reasons { is_first_reason }
+import ./packer/repacking as repackings { Proposal, assemble_repacking }
 import ./packer/search { Search }
+import ./packer/site { Site }
 import ./packer/tighten { tighten }
 
 pub type Problem = problems.Problem
@@ -21,8 +27,16 @@ pub type Unplaceable = packings.Unplaceable
 pub type Reason = packings.Reason
 pub type Verdict = packings.Verdict
 
+pub type Present = presents.Present
+pub type PresentError = presents.PresentError
+pub type Repacking = repackings.Repacking
+pub type NumberedBin = repackings.NumberedBin
+pub type Move = repackings.Move
+pub type RepackVerdict = repackings.RepackVerdict
+
 // A step is about the work of trying one item in one bin.
 pub type Steps = Int where it >= 0
+pub type MoveLimit = Int where it >= 0
 
 export const default_max_steps = 100_000_000
 
@@ -90,6 +104,31 @@ export fn pack(problem: Problem, max_steps: Steps = default_max_steps) -> Packin
   places = place_items(problem.items.size, grouping, catalog, best.loads)
   assemble(problem, places, best.loads.size, bound, best.search_finished) catch _ {
     panic("the packer uses every bin, and keeps every capacity, pair and bound")
+  }
+}
+
+// Packs the items again from where they are now. It aims for the fewest bins that `max_moves` moves
+// can reach, and then for few moves. Repairs to broken bins count as moves, but are made even if
+// they exceed the limit. Only the end state keeps the capacities and pairs, and a bin may break
+// them while the moves are under way.
+export fn repack(
+  problem: Problem,
+  present: Present,
+  max_moves: MoveLimit? = none,
+  max_steps: Steps = default_max_steps,
+) -> Repacking fails ProblemError | PresentError {
+  problem.validate()
+  starts = present.bins_by_item(problem.items.size)
+  grouping = group_items(problem)
+  site = Site(problem, grouping.groups, present)
+  pinned = Pinned(problem, grouping, present.pinned, starts)
+
+  best = plan(site)
+
+  places = place_items(problem.items.size, grouping, site.catalog, best.loads)
+  proposal = Proposal { places, numbers: best.numbers }
+  assemble_repacking(problem, present, proposal, pinned.lower_bound) catch _ {
+    panic("the repacker uses every bin, and keeps every capacity, pair, pin and bound")
   }
 }
 

@@ -3,6 +3,7 @@
 import random
 import ./catalog { Catalog }
 import ./groups { group_items }
+import ./open_bin { fits }
 import ./present { Present }
 import ./problem { Problem }
 import ./site { Site }
@@ -48,6 +49,30 @@ pub fn random_problem(seed: Int, max_items: Int) -> Problem {
   together = random_pairs(edit rng, items.size, [0, 0, 1, 3][rng.below(4)])
   apart = random_pairs(edit rng, items.size, items.size * [0, 0, 1, 2, 4][rng.below(5)] / 2)
   Problem { capacity, items, together, apart: apart.filter(pair => pair.0 != pair.1) }
+}
+
+// Puts most of the items in a few bins, which are mostly sound or else chosen blindly. It's
+// well-formed, but may have pins that can't be kept.
+pub fn random_present(problem: Problem, seed: Int) -> Present {
+  var rng = random.new(seed + 1)
+  (new, blind) = ([0.0, 0.0, 0.2, 0.6][rng.below(4)], [0.0, 0.0, 0.2, 1.0][rng.below(4)])
+  pinned = [0.0, 0.0, 0.1, 0.4][rng.below(4)]
+  numbers = List.filled_by(1 + rng.below(problem.items.size + 1), at => 2 * at + rng.below(2))
+
+  var present = Present { placed: [] }, spare = List.filled(numbers.size, problem.capacity)
+  for item, sizes in problem.items {
+    roomy = List.filled_by(spare.size, bin => bin).filter(bin => fits(sizes, spare[bin]))
+    if rng.chance(new) { continue }
+
+    var bin = rng.below(numbers.size)
+    if not rng.chance(blind) and rng.choice(roomy) is some(other) { bin = other }
+    for measure, size in sizes { spare[bin][measure] -= min(size, spare[bin][measure]) }
+    present.placed.push((item, numbers[bin]))
+    if rng.chance(pinned) { present.pinned.push(item) }
+  }
+
+  rng.shuffle(edit present.placed)
+  present
 }
 
 fn random_pairs(edit rng: random.Rng, item_count: Int, count: Int) -> List<(Int, Int)> {

@@ -3,7 +3,7 @@
 import fewest_bins { Packing, Problem, Reason }
 
 // The item, and all the others that have to be in its bin.
-fn companions(problem: Problem, item: Int) -> List<Int> {
+pub fn companions(problem: Problem, item: Int) -> List<Int> {
   var found: List<Int> = [item]
   for _ in problem.together {
     for (a, b) in problem.together {
@@ -19,7 +19,7 @@ fn total(problem: Problem, items: [Int], measure: Int) -> i128 {
   items.sum(item => i128(problem.items[item][measure]))
 }
 
-fn can_share_a_bin(problem: Problem, items: [Int]) -> Bool {
+pub fn can_share_a_bin(problem: Problem, items: [Int]) -> Bool {
   for measure, limit in problem.capacity {
     if total(problem, items, measure) > limit { return false }
   }
@@ -27,7 +27,7 @@ fn can_share_a_bin(problem: Problem, items: [Int]) -> Bool {
   not problem.apart.any(((a, b)) => items.has(a) and items.has(b))
 }
 
-fn is_placeable(problem: Problem, item: Int) -> Bool {
+pub fn is_placeable(problem: Problem, item: Int) -> Bool {
   can_share_a_bin(problem, companions(problem, item))
 }
 
@@ -71,7 +71,7 @@ pub fn expect_valid(problem: Problem, packing: Packing) {
   }
 }
 
-fn placeable_groups(problem: Problem) -> List<List<Int>> {
+pub fn placeable_groups(problem: Problem) -> List<List<Int>> {
   var groups = List<List<Int>>()
   for item in 0..problem.items.size {
     if is_placeable(problem, item) { groups.push_unique(companions(problem, item).sorted()) }

@@ -1,0 +1,71 @@
+import fewest_bins {
+  Move, MoveLimit, NumberedBin, Present, PresentError, Problem, Unplaceable, pack, repack,
+}
+import ../packer/samples { in_bins, random_present, random_problem, tens }
+import ./repack_model { expect_rules, is_pin_at_fault }
+
+const limits: List<MoveLimit?> = [none, 0, 1, 3, 8]
+
+fn named_item(error: PresentError) -> Int {
+  match error {
+    :unplaceable_item_pinned(item)
+      | :group_pinned_in_two_bins(item)
+      | :pins_over_capacity(item)
+      | :pins_marked_apart(item) => item
+    else => panic("the present bins and pins are well-formed")
+  }
+}
+
+test "every repacking keeps the rules, and only pins that can't be kept are refused" (seed: u32) {
+  set_time_limit(120s)
+  problem = random_problem(seed, 24)
+  present = random_present(problem, seed)
+  for max_moves in limits {
+    repacking = repack(problem, present, max_moves, max_steps: 5000) catch PresentError(error) {
+      expect is_pin_at_fault(problem, present, named_item(error))
+      return
+    }
+
+    expect_rules(problem, present, max_moves, repacking)
+    expect repacking.lower_bound >= pack(problem, max_steps: 0).lower_bound
+    pinned = present.placed.filter(((item, _)) => present.pinned.has(item))
+    expect repacking.lower_bound >= Set.of(pinned.map(((_, bin)) => bin)).size
+  }
+}
+
+test "a mistake in the problem is refused before one in the present bins" {
+  expect repack(tens([-1]), in_bins([-1])) fails :negative_size(0)
+  expect repack(tens([1]), in_bins([-1])) fails :negative_bin(0)
+}
+
+test "added bins take the lowest free numbers, and are listed in order" {
+  repacking = repack(tens([9, 9, 9, 9, 9]), in_bins([Int.max_value(), 1]))
+  expect repacking.bins.map(bin => bin.number) == [0, 1, 2, 3, Int.max_value()]
+}
+
+test "case 5: a new item that's tied to a pin pushes out its rival" {
+  problem = Problem {
+    capacity: [8, 32],
+    items: [[2, 8], [2, 8], [4, 8], [1, 64]],
+    together: [(0, 2)],
+    apart: [(1, 2)],
+  }
+
+  present = Present { placed: [(0, 5), (1, 5), (3, 6)], pinned: [0] }
+  repacking = repack(problem, present, max_moves: 0)
+  expect repacking.bins == [
+    NumberedBin { number: 5, items: [0, 2], spare: [2, 16] },
+    NumberedBin { number: 6, items: [1], spare: [6, 24] },
+  ]
+  expect repacking.moves == [Move { item: 1, from: 5, to: 6 }]
+  expect repacking.unplaceable == [Unplaceable { item: 3, reason: :too_large(1) }]
+  expect repacking.is_minimal()
+  expect repack(problem, Present { ..present, pinned: [0, 3] }, 0) fails :unplaceable_item_pinned(3)
+}
+
+test "case 6: a split group joins its pinned item" {
+  problem = Problem { ..tens([3, 3, 3]), together: [(0, 1), (1, 2)] }
+  expect repack(problem, in_bins([1, 1, 4], pinned: [2]), max_moves: 0).moves
+    == [Move { item: 0, from: 1, to: 4 }, Move { item: 1, from: 1, to: 4 }]
+  expect repack(problem, in_bins([1, 1, 4], pinned: [0, 2]), 0) fails :group_pinned_in_two_bins(2)
+}
