@@ -1,8 +1,7 @@
-import ./samples { in_bins, tens }
+import ./samples { in_bins, pinned_of, tens }
 
 fn bound(problem: Problem, bins: [Int], pinned: [Int]) -> Int {
-  starts = in_bins(bins).bins_by_item(problem.items.size)
-  Pinned(problem, group_items(problem), pinned, starts).lower_bound
+  pinned_of(problem, in_bins(bins, pinned)).lower_bound
 }
 
 test "pins in one bin are tied, and the first of each bin's fills the extra measure" {

@@ -4,6 +4,7 @@ import random
 import ./catalog { Catalog }
 import ./groups { group_items }
 import ./open_bin { fits }
+import ./pinned { Pinned }
 import ./present { Present }
 import ./problem { Problem }
 import ./site { Site }
@@ -14,6 +15,10 @@ pub fn catalog_of(problem: Problem) -> Catalog {
 
 pub fn site_of(problem: Problem, present: Present) -> Site {
   Site(problem, group_items(problem).groups, present)
+}
+
+pub fn pinned_of(problem: Problem, present: Present) -> Pinned {
+  Pinned(problem, group_items(problem), present.pinned, present.bins_by_item(problem.items.size))
 }
 
 // A problem in one measure, with a capacity of 10.

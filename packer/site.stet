@@ -23,9 +23,9 @@ pub data Site {
 // Where a group is now.
 pub data Origin {
   // In ascending order of their bins.
-  homes: List<Home> = [],
+  homes: List<Home>,
   // How many of its items have a present bin.
-  placed: Int = 0,
+  placed: Int,
   // The bin that it has to stay in.
   pin: Int? = none,
 }
@@ -44,7 +44,8 @@ pub fn Site.new(problem: Problem, groups: [Group], present: Present) -> Site fai
   for group, kind in catalog.kinds {
     items = groups[kind.groups[0]].items
     for item in items { group_of[item] = group }
-    origins.push(origin_from(items.filter_map(item => bins[item]).sorted()))
+    placed = items.filter_map(item => bins[item])
+    origins.push(Origin { homes: homes_from(placed), placed: placed.size })
   }
 
   var site = Site { catalog, group_of, origins, numbers }
@@ -52,13 +53,9 @@ pub fn Site.new(problem: Problem, groups: [Group], present: Present) -> Site fai
   site
 }
 
-fn origin_from(sorted_bins: [Int]) -> Origin {
-  var origin = Origin { placed: sorted_bins.size }
-  for run in sorted_bins.chunks_by(bin => bin) {
-    origin.homes.push(Home { bin: run[0], items: run.size })
-  }
-
-  origin
+// Counts how often each bin is listed.
+pub fn homes_from(bins: [Int]) -> List<Home> {
+  bins.sorted().chunks_by(bin => bin).map(run => Home { bin: run[0], items: run.size })
 }
 
 fn Site.add_pins(edit self, pinned: [Int], bins: [Int?]) fails PresentError {
