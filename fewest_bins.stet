@@ -123,10 +123,16 @@ export fn repack(
   site = Site(problem, grouping.groups, present)
   pinned = Pinned(problem, grouping, present.pinned, starts)
 
-  best = plan(site)
+  best = plan(site, pinned, max_moves else Int.max_value(), max_steps)
 
   places = place_items(problem.items.size, grouping, site.catalog, best.loads)
-  proposal = Proposal { places, numbers: best.numbers }
+  proposal = Proposal {
+    places,
+    numbers: best.numbers,
+    search_finished: best.search_finished,
+    is_held_by_limit: best.is_held_by_limit,
+  }
+
   assemble_repacking(problem, present, proposal, pinned.lower_bound) catch _ {
     panic("the repacker uses every bin, and keeps every capacity, pair, pin and bound")
   }

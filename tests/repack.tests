@@ -2,7 +2,7 @@ import fewest_bins {
   Move, MoveLimit, NumberedBin, Present, PresentError, Problem, Unplaceable, pack, repack,
 }
 import ../packer/samples { in_bins, random_present, random_problem, tens }
-import ./repack_model { expect_rules, is_pin_at_fault }
+import ./repack_model { every_outcome, expect_rules, is_pin_at_fault }
 
 const limits: List<MoveLimit?> = [none, 0, 1, 3, 8]
 
@@ -31,6 +31,48 @@ test "every repacking keeps the rules, and only pins that can't be kept are refu
     pinned = present.placed.filter(((item, _)) => present.pinned.has(item))
     expect repacking.lower_bound >= Set.of(pinned.map(((_, bin)) => bin)).size
   }
+}
+
+test "no packing that keeps the pins beats the bound, or an answer that's minimal" (seed: u32) {
+  set_time_limit(120s)
+  problem = random_problem(seed, 6)
+  present = random_present(problem, seed)
+  fewest = every_outcome(problem, present).map(((bins, _)) => bins).min() else {
+    expect repack(problem, present) fails PresentError(_)
+    return
+  }
+
+  expect repack(problem, present).is_minimal()
+  for max_moves in limits {
+    for max_steps in [0, 100, 100_000] {
+      repacking = repack(problem, present, max_moves, max_steps)
+      expect_rules(problem, present, max_moves, repacking)
+      expect repacking.lower_bound <= fewest
+      if repacking.is_minimal() { expect repacking.bins.size == fewest }
+      if repacking.verdict == :held_by_limit {
+        expect repacking.bins.size > fewest and max_moves is not none
+      }
+    }
+  }
+}
+
+test "with no present bins, the bins, bound and verdict are plain packing's" (
+  seed: u32,
+  max_steps: u16,
+) {
+  problem = random_problem(seed, 40)
+  packing = pack(problem, max_steps)
+  repacking = repack(problem, Present { placed: [] }, max_moves: 0, max_steps: max_steps)
+  expect_rules(problem, Present { placed: [] }, 0, repacking)
+  expect (repacking.bins.size, repacking.lower_bound) == (packing.bins.size, packing.lower_bound)
+  expect repacking.verdict.name == packing.verdict.name
+}
+
+test "the search keeps the pins, and may rule out what the bound can't" {
+  // The pins close a ring of five items that can't share a bin with their neighbors.
+  problem = Problem { ..tens([1, 1, 1, 1, 1]), apart: [(0, 1), (1, 2), (2, 3), (3, 4)] }
+  repacking = repack(problem, in_bins([0, 1, 2, 3, 4], pinned: [0, 4]))
+  expect (repacking.bins.size, repacking.lower_bound, repacking.verdict) == (3, 2, :search_finished)
 }
 
 test "a mistake in the problem is refused before one in the present bins" {

@@ -1,7 +1,7 @@
 // A slow, plain reading of the rules for repacking. It calls none of the package's code.
 
 import fewest_bins { Bin, Move, NumberedBin, Packing, Present, Problem, Repacking }
-import ./model { can_share_a_bin, companions, expect_valid, placeable_groups }
+import ./model { can_share_a_bin, companions, expect_valid, is_placeable, placeable_groups }
 
 fn start_of(present: Present, item: Int) -> Int? {
   present.placed.first_where(pair => pair.0 == item).map(pair => pair.1)
@@ -123,4 +123,45 @@ pub fn is_only_repair(problem: Problem, present: Present, repacking: Repacking) 
   }
 
   repacking.moves.all(move => is_broken(problem, present, move.from))
+}
+
+// Returns the bins in use and the moves of every answer that keeps the pins, without repeats.
+pub fn every_outcome(problem: Problem, present: Present) -> List<(Int, Int)> {
+  if not present.pinned.all(item => is_placeable(problem, item)) { return [] }
+
+  var bins = present_bins(present).map(number => Trial { number, items: [] })
+  var found = Set<(Int, Int)>()
+  try_groups(problem, present, placeable_groups(problem), edit bins, 0, edit found)
+  found.keys()
+}
+
+// An added bin has no number.
+data Trial { number: Int?, items: List<Int> }
+
+fn try_groups(
+  problem: Problem,
+  present: Present,
+  groups: [List<Int>],
+  edit bins: List<Trial>,
+  moves: Int,
+  edit found: Set<(Int, Int)>,
+) {
+  group = groups.first() else {
+    found.add((bins.count(bin => not bin.items.is_empty()), moves))
+    return
+  }
+
+  pins = starts_of(present, group.filter(item => present.pinned.has(item)))
+  before = copy bins
+  for at, bin in before + [Trial { number: none, items: [] }] {
+    if pins.any(pin => pin != bin.number) or not can_share_a_bin(problem, bin.items + group) {
+      continue
+    }
+
+    if at == bins.size { bins.push(bin) }
+    bins[at].items.extend(group)
+    more = moves_to(present, group, bin.number)
+    try_groups(problem, present, groups[1..], edit bins, moves + more, edit found)
+    bins = before
+  }
 }
