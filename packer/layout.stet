@@ -82,3 +82,8 @@ pub fn Layout.items_staying(self, site: Site, group: Int) -> Int {
   bin = @bin_of[group] else return 0
   site.items_at_home(group, bin)
 }
+
+// Whether there would be fewer moves if the group were in this bin.
+pub fn Layout.gains_by_going(self, site: Site, group: Int, bin: Int) -> Bool {
+  site.items_at_home(group, bin) > @items_staying(site, group)
+}

@@ -1,12 +1,13 @@
 // Decides where each group goes in a repacking, and which number each bin has.
 
 import ./catalog { Load }
+import ./consolidate { close_bins, trim_moves }
 import ./largest_first { pack_largest_first }
 import ./layout { Layout }
 import ./matching { layout_of, loads_of }
 import ./move_floor { MoveFloor }
 import ./pinned { Pinned }
-import ./repair { repair }
+import ./repair { keep_only_repairs, repair }
 import ./settle { settle }
 import ./site { Site }
 import ./tighten { Best, tighten }
@@ -21,26 +22,45 @@ pub data Plan {
   is_held_by_limit: Bool,
 }
 
+// Small changes to the present bins save moves, but only plain packing's search can rule out fewer
+// bins, and it's better at finding a very tight packing. So that gets up to half of the steps
+// first.
 pub fn plan(site: Site, pinned: Pinned, max_moves: Int, max_steps: Int) -> Plan {
-  catalog = pinned.catalog
+  (catalog, bound) = (pinned.catalog, pinned.lower_bound)
   first = pack_largest_first(catalog)
   if site.numbers.is_empty() {
-    best = tighten(catalog, first, pinned.lower_bound, max_steps)
+    best = tighten(catalog, first, bound, max_steps)
     return numbered(site, layout_of(site, pinned, best.loads), best)
   }
 
-  var layout = repair(site)
+  var layout = repair(site), steps_left = max_steps
+  (floor, allowed) = (MoveFloor(site), max(max_moves, layout.moves))
 
   // The search ignores moves, so it only goes one bin further than the limit could.
-  reachable = MoveFloor(site).bins_for(max(max_moves, layout.moves))
+  reachable = floor.bins_for(allowed)
   start = if first.size < layout.bins_in_use { first } else { loads_of(site, pinned, layout) }
-  best = tighten(catalog, start, max(pinned.lower_bound, reachable - 1), max_steps)
-  if best.loads.size < layout.bins_in_use {
+  best = tighten(catalog, start, max(bound, reachable - 1), steps_left / 2)
+  steps_left -= best.steps
+
+  goal = max(reachable, if best.search_finished { best.loads.size } else { bound })
+  steps_left -= close_bins(site, edit layout, goal, allowed, steps_left - steps_left / 3)
+  if reachable <= best.loads.size < layout.bins_in_use {
     var fresh = layout_of(site, pinned, best.loads)
     settle(site, edit fresh)
+    steps_left -= trim_moves(site, edit fresh, floor.moves_for(fresh.bins_in_use), steps_left / 2)
     if fresh.moves <= max_moves { layout = fresh }
   }
 
+  // The moves that are taken back may pay for closing another bin.
+  loop {
+    (bins, moves) = (layout.bins_in_use, layout.moves)
+    steps_left -= trim_moves(site, edit layout, floor.moves_for(bins), steps_left)
+    if layout.moves == moves { break }
+    steps_left -= close_bins(site, edit layout, goal, max(max_moves, layout.moves), steps_left / 2)
+    if layout.bins_in_use == bins { break }
+  }
+
+  if layout.moves > max_moves { keep_only_repairs(site, edit layout) }
   numbered(site, layout, best)
 }
 

@@ -81,7 +81,7 @@ fn Refill.raise_pool_values(edit self, catalog: Catalog) {
 }
 
 // Even a group of no size has to be worth a place.
-fn base_value(kind: Kind) -> F64 { kind.weight + 0.01 }
+pub fn base_value(kind: Kind) -> F64 { kind.weight + 0.01 }
 
 // Draws some bins at random, and returns the number of the lightest.
 fn Refill.lightest_of(edit self, catalog: Catalog, draws: Int) -> Int {
@@ -115,7 +115,7 @@ fn Refill.visit(edit self, catalog: Catalog, number: Int) {
 }
 
 // Removes and returns this many groups at random, or all of them if there aren't more.
-fn draw(edit groups: List<Int>, count: Int, edit rng: random.Rng) -> List<Int> {
+pub fn draw(edit groups: List<Int>, count: Int, edit rng: random.Rng) -> List<Int> {
   if groups.size <= count { return groups.take() }
   List.filled_by(count, _ => groups.swap_remove(rng.below(groups.size)))
 }

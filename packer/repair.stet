@@ -15,6 +15,21 @@ pub fn repair(site: Site) -> Layout {
   layout
 }
 
+// Makes the same true of any layout. If it already is, the layout stays as it is, and otherwise it
+// ends with fewer moves.
+pub fn keep_only_repairs(site: Site, edit layout: Layout) {
+  var stayers = Layout(site)
+  for group, found in layout.bin_of {
+    if found is some(bin) and site.items_at_home(group, bin) > 0 { stayers.put(site, group, bin) }
+  }
+
+  settle(site, edit stayers, may_reopen: true)
+  if stayers.moves < layout.moves {
+    place_the_rest(site, edit stayers)
+    layout = stayers
+  }
+}
+
 // Fills the fullest bins first, which leaves the emptiest easy to close. Added bins come last.
 fn place_the_rest(site: Site, edit layout: Layout) {
   var bins = List.filled_by(site.numbers.size, bin => bin)

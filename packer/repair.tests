@@ -21,3 +21,16 @@ test "a pinned group stays, and what's marked apart from it leaves" {
   problem = Problem { ..tens([6, 1]), apart: [(0, 1)] }
   expect repair(site_of(problem, in_bins([0, 0], pinned: [0]))).bin_of == [0, 1]
 }
+
+test "a layout that has more than repairs is cut back to them, and another is left alone" {
+  site = site_of(tens([7, 6, 4, 1]), in_bins([0, 1, 0, 2]))
+  var layout = repair(site)
+  layout.put(site, 2, 1)
+  layout.put(site, 0, 0)
+  keep_only_repairs(site, edit layout)
+  expect layout.bin_of == [0, 1, 1, 2]
+
+  layout.put(site, 3, 0)
+  keep_only_repairs(site, edit layout)
+  expect layout.bin_of == [0, 1, 1, 2]
+}

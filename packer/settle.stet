@@ -8,13 +8,7 @@ import ./site { Site }
 // group go to a home that's empty.
 pub fn settle(site: Site, edit layout: Layout, may_reopen: Bool = false) {
   // For each present bin, the groups that might go back to it, with the lightest last.
-  var waiting = List.filled(site.numbers.size, List<Int>())
-  for group, origin in site.origins {
-    if origin.pin is none {
-      for home in origin.homes { waiting[home.bin].push(group) }
-    }
-  }
-
+  var waiting = site.movable_groups_by_home()
   var added = List.filled_by(layout.loads.size - waiting.size, at => waiting.size + at)
   var agenda = Agenda(waiting.size)
   while agenda.next() is some(bin) {
@@ -24,7 +18,7 @@ pub fn settle(site: Site, edit layout: Layout, may_reopen: Bool = false) {
         and site.catalog.kinds[group].weight
           <= weight_of(layout.spare[bin], site.catalog.capacity) {
       _ = waiting[bin].pop()
-      if site.items_at_home(group, bin) <= layout.items_staying(site, group) { continue }
+      if not layout.gains_by_going(site, group, bin) { continue }
 
       from = layout.bin_of[group]
       is_alone = from is some(other) and layout.loads[other].size == 1

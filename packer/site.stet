@@ -82,3 +82,15 @@ pub fn Site.items_at_home(self, group: Int, bin: Int) -> Int {
   at = homes.partition_point(home => home.bin < bin)
   if homes.get(at) is some(home) and home.bin == bin { home.items } else { 0 }
 }
+
+// For each present bin, returns the groups that have an item in it and no pin, largest first.
+pub fn Site.movable_groups_by_home(self) -> List<List<Int>> {
+  var groups = List.filled(@numbers.size, List<Int>())
+  for group, origin in @origins {
+    if origin.pin is none {
+      for home in origin.homes { groups[home.bin].push(group) }
+    }
+  }
+
+  groups
+}

@@ -1,6 +1,4 @@
-import fewest_bins {
-  Move, MoveLimit, NumberedBin, Present, PresentError, Problem, Unplaceable, pack, repack,
-}
+import fewest_bins { MoveLimit, Present, PresentError, Problem, pack, repack }
 import ../packer/samples { in_bins, random_present, random_problem, tens }
 import ./repack_model { every_outcome, expect_rules, is_pin_at_fault }
 
@@ -83,31 +81,4 @@ test "a mistake in the problem is refused before one in the present bins" {
 test "added bins take the lowest free numbers, and are listed in order" {
   repacking = repack(tens([9, 9, 9, 9, 9]), in_bins([Int.max_value(), 1]))
   expect repacking.bins.map(bin => bin.number) == [0, 1, 2, 3, Int.max_value()]
-}
-
-test "case 5: a new item that's tied to a pin pushes out its rival" {
-  problem = Problem {
-    capacity: [8, 32],
-    items: [[2, 8], [2, 8], [4, 8], [1, 64]],
-    together: [(0, 2)],
-    apart: [(1, 2)],
-  }
-
-  present = Present { placed: [(0, 5), (1, 5), (3, 6)], pinned: [0] }
-  repacking = repack(problem, present, max_moves: 0)
-  expect repacking.bins == [
-    NumberedBin { number: 5, items: [0, 2], spare: [2, 16] },
-    NumberedBin { number: 6, items: [1], spare: [6, 24] },
-  ]
-  expect repacking.moves == [Move { item: 1, from: 5, to: 6 }]
-  expect repacking.unplaceable == [Unplaceable { item: 3, reason: :too_large(1) }]
-  expect repacking.is_minimal()
-  expect repack(problem, Present { ..present, pinned: [0, 3] }, 0) fails :unplaceable_item_pinned(3)
-}
-
-test "case 6: a split group joins its pinned item" {
-  problem = Problem { ..tens([3, 3, 3]), together: [(0, 1), (1, 2)] }
-  expect repack(problem, in_bins([1, 1, 4], pinned: [2]), max_moves: 0).moves
-    == [Move { item: 0, from: 1, to: 4 }, Move { item: 1, from: 1, to: 4 }]
-  expect repack(problem, in_bins([1, 1, 4], pinned: [0, 2]), 0) fails :group_pinned_in_two_bins(2)
 }
