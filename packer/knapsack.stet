@@ -21,6 +21,9 @@ data Offer { kind: Int, value: F64, rest: F64 }
 // Sums of the same values in different orders may differ by rounding, which is no gain.
 const least_gain = 1e-9
 
+// When repacking, setting up a choice takes about as long as this many tries of a group in a bin.
+pub const steps_per_choice = 64
+
 pub fn Knapsack.new(catalog: Catalog) -> Knapsack { Knapsack { bin: OpenBin(catalog) } }
 
 pub fn Knapsack.steps(self) -> Int { @own_steps + @bin.steps }

@@ -7,7 +7,7 @@ test "loads that are already there are matched with no moves, in any order" {
   (problem, present) =
     (tens([5, 5, 5, 3, 3, 3, 3, 2, 2]), in_bins([0, 2, 2, 0, 1, 1, 1, 0, 3], [7, 8]))
   (site, pinned) = (site_of(problem, present), pinned_of(problem, present))
-  loads = loads_of(site, pinned, repair(site))
+  loads = loads_of(site, pinned, repair(site).layout)
   expect layout_of(site, pinned, loads).moves == 0
   expect layout_of(site, pinned, loads.reversed()).moves == 0
 }

@@ -33,7 +33,8 @@ pub fn plan(site: Site, pinned: Pinned, max_moves: Int, max_steps: Int) -> Plan 
     return numbered(site, layout_of(site, pinned, best.loads), best)
   }
 
-  var layout = repair(site), steps_left = max_steps
+  repaired = repair(site, max_steps / 4)
+  var layout = repaired.layout, steps_left = max_steps - repaired.steps
   (floor, allowed) = (MoveFloor(site), max(max_moves, layout.moves))
 
   // The search ignores moves, so it only goes one bin further than the limit could.

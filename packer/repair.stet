@@ -1,18 +1,23 @@
 // The first answer, which only moves what no longer fits where it is.
 
 import ./catalog { weight_of }
+import ./evictions { evict_fewer }
 import ./largest_first { pack_largest_first }
 import ./layout { Layout }
 import ./settle { settle }
 import ./site { Site }
 
+pub data Repair { layout: Layout, steps: Int }
+
 // Returns a layout in which no group that left its homes would fit back beside those that stayed.
 // So nothing leaves a bin that isn't broken, and it's an answer whatever the limit on moves.
-pub fn repair(site: Site) -> Layout {
+pub fn repair(site: Site, max_steps: Int = 0) -> Repair {
   var layout = Layout(site)
   settle(site, edit layout, may_reopen: true)
+  steps = evict_fewer(site, edit layout, max_steps)
+  settle(site, edit layout, may_reopen: true)
   place_the_rest(site, edit layout)
-  layout
+  Repair { layout, steps }
 }
 
 // Makes the same true of any layout. If it already is, the layout stays as it is, and otherwise it

@@ -5,7 +5,7 @@ import ./samples { random_present, random_problem, site_of }
 test "it finds the first of its bins that accepts a group, as bins come and go" (seed: u32) {
   problem = random_problem(seed, 40)
   site = site_of(problem, random_present(problem, seed)) catch PresentError(_) { return }
-  var layout = repair(site)
+  var layout = repair(site).layout
   var index = RoomIndex(site, layout)
   for group in 0..site.origins.size {
     from = layout.bin_of[group] else panic("every group is in a bin")

@@ -5,7 +5,7 @@
 
 import random
 import ./catalog { weight_of }
-import ./knapsack { Choice, Knapsack }
+import ./knapsack { Choice, Knapsack, steps_per_choice }
 import ./layout { Layout }
 import ./refill { base_value, draw }
 import ./room_index { RoomIndex }
@@ -19,9 +19,6 @@ const revisit_chance = 0.2  // Of visiting a bin that the change has touched, an
 const most_raises = 256     // In one change. So a longer try looks further before each raise.
 const growth = 0.1          // The largest raise, as a share of a group's base value.
 const home_share = 0.05     // What an item at home adds, as a share of the mean base value.
-
-// Setting up a visit takes about as long as this many tries of a group in a bin.
-const steps_per_visit = 64
 
 pub type Shuffle {
   pub readonly layout: Layout,
@@ -189,7 +186,7 @@ fn Shuffle.better_load(edit self, site: Site, bin: Int, max_moves: Int) -> Choic
   }
 
   offered = lifted + drawn
-  @own_steps += steps_per_visit + kept.size + offered.size
+  @own_steps += steps_per_choice + kept.size + offered.size
   for group in offered {
     @values[group] = base_value(site.catalog.kinds[group])
       + @raises[@first_alike[group]]
