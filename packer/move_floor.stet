@@ -10,7 +10,7 @@ pub fn MoveFloor.new(site: Site) -> MoveFloor {
   var costs = List<Int?>.filled(site.numbers.size, 0), total = 0
   for origin in site.origins {
     if origin.pin is some(bin) { costs[bin] = none }
-    total += origin.placed - (origin.homes.map(home => home.items).max() else 0)
+    total += origin.placed - origin.most_at_home()
     if origin.homes is [home] {
       costs[home.bin] = costs[home.bin].map(cost => cost + home.items)
     }

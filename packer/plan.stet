@@ -2,6 +2,7 @@
 
 import ./catalog { Load }
 import ./consolidate { close_bins, trim_moves }
+import ./every_way { try_every_way }
 import ./largest_first { pack_largest_first }
 import ./layout { Layout }
 import ./matching { layout_of, loads_of }
@@ -61,6 +62,7 @@ pub fn plan(site: Site, pinned: Pinned, max_moves: Int, max_steps: Int) -> Plan 
     if layout.bins_in_use == bins { break }
   }
 
+  try_every_way(site, edit layout, goal, max_moves, steps_left)
   if layout.moves > max_moves { keep_only_repairs(site, edit layout) }
   numbered(site, layout, best)
 }

@@ -30,6 +30,9 @@ pub data Origin {
   pin: Int? = none,
 }
 
+// The most of its items that any one bin has.
+pub fn Origin.most_at_home(self) -> Int { @homes.map(home => home.items).max() else 0 }
+
 // `items` is how many of a group's items are in the bin.
 pub data Home { bin: Int, items: Int }
 

@@ -54,6 +54,25 @@ test "no packing that keeps the pins beats the bound, or an answer that's minima
   }
 }
 
+// The fewest moves over the limit come first, then the fewest bins, and then the fewest moves.
+fn expect_the_best(seed: Int) {
+  problem = random_problem(seed, 7)
+  present = random_present(problem, seed)
+  outcomes = every_outcome(problem, present)
+  for max_moves in limits {
+    limit = max_moves else Int.max_value()
+    best = outcomes.min_by(((bins, moves)) => (max(moves, limit), bins, moves)) else return
+    repacking = repack(problem, present, max_moves)
+    expect_rules(problem, present, max_moves, repacking)
+    expect (repacking.bins.size, repacking.moves.size) == best
+  }
+}
+
+test "a small problem gets the best answer that there is" (seed: u32) {
+  set_time_limit(120s)
+  expect_the_best(seed)
+}
+
 test "with no present bins, the bins, bound and verdict are plain packing's" (
   seed: u32,
   max_steps: u16,
