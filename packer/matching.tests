@@ -1,4 +1,3 @@
-import ./largest_first { pack_largest_first }
 import ./present { PresentError }
 import ./repair { repair }
 import ./samples { in_bins, pinned_of, random_present, random_problem, site_of, tens }
@@ -24,9 +23,9 @@ test "a packing keeps its loads and its pins, and only adds bins when it has to"
   present = random_present(problem, seed)
   site = site_of(problem, present) catch PresentError(_) { return }
   pinned = pinned_of(problem, present)
-  loads = pack_largest_first(pinned.catalog)
+  loads = pinned.first_packing()
   layout = layout_of(site, pinned, loads)
-  expect loads_of(site, pinned, layout).sorted() == loads.sorted()
+  expect loads_of(site, pinned, layout).sorted() == loads.map(load => load.sorted()).sorted()
   expect layout.loads.size == max(loads.size, site.numbers.size)
   for group, origin in site.origins {
     expect layout.bin_of[group] is some(bin) and (origin.pin else bin) == bin

@@ -4,15 +4,16 @@
 // The items that are pinned in one bin are marked together. Marking the others apart could take a
 // pair for every two bins, so instead there's one more measure, which each bin's first pin fills.
 
-import ./catalog { Catalog }
+import ./catalog { Catalog, Load }
 import ./clique_bound { find_clique }
 import ./groups { Group, Grouping, group_items }
+import ./largest_first { pack_largest_first }
 import ./lower_bound { lower_bound }
 import ./problem { Problem }
 
 // The problem with its pins, in the form that the search takes. With no pins, it's just the
 // problem.
-pub data Pinned { groups: List<Group>, catalog: Catalog, lower_bound: Int }
+pub data Pinned { groups: List<Group>, catalog: Catalog, lower_bound: Int, has_pins: Bool = false }
 
 // `starts` has each item's present bin. The pins have to be ones that can be kept.
 pub fn Pinned.new(problem: Problem, grouping: Grouping, pinned: [Int], starts: [Int?]) -> Pinned {
@@ -25,7 +26,18 @@ pub fn Pinned.new(problem: Problem, grouping: Grouping, pinned: [Int], starts: [
 
   // The bounds are found greedily, so joining groups can lower them.
   held = with_bound(tied, tied_grouping)
-  Pinned { ..held, lower_bound: max(held.lower_bound, plain.lower_bound) }
+  Pinned { ..held, lower_bound: max(held.lower_bound, plain.lower_bound), has_pins: true }
+}
+
+// Each bin's pins are placed before all else. Left in the index of sizes, they'd come first in
+// every part of it, and each bin would have to rule them all out again.
+pub fn Pinned.first_packing(self) -> List<Load> {
+  var started = List<Load>()
+  for number, kind in @catalog.kinds {
+    if @has_pins and kind.sizes.last() == 1 { started.grow_by(kind.groups.size, [number]) }
+  }
+
+  pack_largest_first(@catalog, started)
 }
 
 fn with_bound(problem: Problem, grouping: Grouping) -> Pinned {

@@ -3,7 +3,6 @@
 import ./catalog { Load }
 import ./consolidate { close_bins, trim_moves }
 import ./every_way { try_every_way }
-import ./largest_first { pack_largest_first }
 import ./layout { Layout }
 import ./matching { layout_of, loads_of }
 import ./move_floor { MoveFloor }
@@ -28,7 +27,7 @@ pub data Plan {
 // first.
 pub fn plan(site: Site, pinned: Pinned, max_moves: Int, max_steps: Int) -> Plan {
   (catalog, bound) = (pinned.catalog, pinned.lower_bound)
-  first = pack_largest_first(catalog)
+  first = pinned.first_packing()
   if site.numbers.is_empty() {
     best = tighten(catalog, first, bound, max_steps)
     return numbered(site, layout_of(site, pinned, best.loads), best)

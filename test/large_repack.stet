@@ -1,0 +1,106 @@
+// Repacks 100,000 items from many kinds of start. `repack` panics if it breaks a rule that must
+// hold.
+
+import fewest_bins { MoveLimit, Present, Problem, Repacking, pack, repack }
+import random
+import tasks { Limits }
+
+const item_count = 100_000
+
+// Scripts get a development build, in which the slowest takes about a fifth of the time limit.
+const steps = 10_000_000
+const time_limit = Limits { cpu: :total(30s) }
+
+data Failed { what: Text }
+
+fn check(holds: Bool, what: Str) {
+  if not holds { fail Failed { what } }
+}
+
+fn run(name: Str, problem: Problem, present: Present, max_moves: MoveLimit? = none) -> Repacking {
+  start = Clock.monotonic()
+  result = tasks.isolated(limits: time_limit, () => repack(problem, present, max_moves, steps))
+  (bins, moves, bound, _) = summary(result)
+  time = Clock.monotonic() - start
+  Console.print("{name}: {bins} bins, bound {bound}, {moves} moves, {time.ms()} ms")
+  result
+}
+
+fn summary(result: Repacking) -> (Int, Int, Int, Bool) {
+  (result.bins.size, result.moves.size, result.lower_bound, result.is_minimal())
+}
+
+// Puts each run of this many items in a bin.
+fn in_runs(length: Int, pinned: [Int] = []) -> Present {
+  Present { placed: List.filled_by(item_count, item => (item, item / length)), pinned }
+}
+
+fn every_nth(step: Int) -> List<Int> { List.filled_by(item_count / step, at => at * step) }
+
+// This is case 7 of tests/repack_cases.tests, with a hundred times the bins, pins and limit.
+fn half_full_bins() {
+  problem = Problem { capacity: [100], items: List<List<Int>>.filled(item_count, [10]) }
+  held = run("half full, held", problem, in_runs(5), 5000)
+  check(summary(held) == (19_000, 5000, 10_000, false), "the limit is spent on whole bins")
+
+  free = run("half full", problem, in_runs(5))
+  check(summary(free) == (10_000, 50_000, 10_000, true), "half of the bins stay as they are")
+
+  pins = List.filled_by(12_000, bin => 5 * (bin * 7 % 20_000) + bin % 5)
+  pinned = run("half full, pinned", problem, in_runs(5, pins))
+  check(summary(pinned) == (12_000, 40_000, 12_000, true), "only the bins with pins stay")
+}
+
+fn mixed_jobs() {
+  var rng = random.new(1)
+  problem = Problem {
+    capacity: [1000, 1000],
+    items: List.filled_by(item_count, _ => List.filled_by(2, _ => 100 + rng.below(301))),
+    together: List.filled_by(1000, pair => (2 * pair, 2 * pair + 1)),
+    apart: List.filled_by(item_count - 2, item => (item, item + 2)),
+  }
+
+  plain = pack(problem, max_steps: 0).bins.size
+  check(run("all in one bin", problem, in_runs(item_count)).bins.size <= plain, "one bin is spread")
+  check(run("a bin each", problem, in_runs(1)).bins.size <= plain, "lone items are gathered")
+  check(
+    run("a bin each, held", problem, in_runs(1), 2000).bins.size == 98_000,
+    "each move saves a bin",
+  )
+  _ = run("every bin broken, held", problem, in_runs(5), 0)
+  _ = run("every bin broken, pinned", problem, in_runs(5, every_nth(10)))
+
+  singles = Problem { ..problem, together: [] }
+  check(run("all pinned", singles, in_runs(1, every_nth(1))).is_minimal(), "pins are a bound")
+}
+
+fn crowded_bins() {
+  // One group is split among all of the bins, and is marked apart from what else they have.
+  split = Problem {
+    capacity: [item_count],
+    items: List<List<Int>>.filled(item_count, [1]),
+    together: List.filled_by(item_count / 2 - 1, at => (2 * at, 2 * at + 2)),
+    apart: List.filled_by(item_count / 2, at => (2 * at, 2 * at + 1)),
+  }
+
+  check(run("one split group", split, in_runs(2)).bins.size == 2, "a split group is gathered")
+  check(
+    run("one split group, held", split, in_runs(2), 0).moves.size == 50_000,
+    "it's just repaired",
+  )
+
+  // Two bins could take all of these, but a ring of five pairs needs three.
+  ring = Problem {
+    capacity: [item_count * item_count / 4],
+    items: List.filled_by(item_count, item => List.filled(1, item)),
+    apart: List.filled_by(5, item => (item, (item + 1) % 5)),
+  }
+
+  check(run("crowded", ring, in_runs(item_count / 4)).bins.size == 3, "crowded bins are merged")
+}
+
+fn main() {
+  half_full_bins()
+  mixed_jobs()
+  crowded_bins()
+}
