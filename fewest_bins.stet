@@ -133,8 +133,8 @@ export fn repack(
     is_held_by_limit: best.is_held_by_limit,
   }
 
-  assemble_repacking(problem, present, proposal, pinned.lower_bound) catch _ {
-    panic("the repacker uses every bin, and keeps every capacity, pair, pin and bound")
+  assemble_repacking(problem, present, proposal, pinned.lower_bound, max_moves) catch _ {
+    panic("the repacker uses every bin, and keeps every capacity, pair, pin, limit and bound")
   }
 }
 

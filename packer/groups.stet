@@ -125,7 +125,7 @@ pub fn group_items(problem: Problem) -> Grouping {
 }
 
 // Returns a root for each item, which is an item that stands for its whole group.
-fn find_roots(problem: Problem) -> List<Size> {
+pub fn find_roots(problem: Problem) -> List<Size> {
   proved require problem.is_well_formed()
   claim are_roots(problem, result)
 

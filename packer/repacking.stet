@@ -1,8 +1,10 @@
 // What a caller who repacks gets back, and the only code that builds it.
 //
 // As with a packing, the rest of the package just proposes a place for each item. This module lists
-// the moves, and refuses a proposal that breaks a pin, so its claims hold whatever is proposed.
+// the moves, and refuses a proposal that breaks a pin or the limit, so its claims hold whatever is
+// proposed.
 
+import ./limit_check { are_only_repairs }
 import ./packing { BrokenRule, Place, Unplaceable, Verdict, assemble }
 import ./present { Present, PresentError }
 import ./problem { Problem }
@@ -52,7 +54,7 @@ pub data Proposal {
   is_held_by_limit: Bool = false,
 }
 
-pub type BrokenPromise = bin_order | pin
+pub type BrokenPromise = bin_order | pin | move_limit
 
 // Builds the repacking that puts each item in its place.
 pub fn assemble_repacking(
@@ -60,6 +62,7 @@ pub fn assemble_repacking(
   present: Present,
   proposal: Proposal,
   lower_bound: Int,
+  max_moves: Int? = none,
 ) -> Repacking fails BrokenRule | BrokenPromise | PresentError {
   require proposal.places.size == problem.items.size
   proved require problem.is_well_formed()
@@ -74,6 +77,13 @@ pub fn assemble_repacking(
   ends = places.map(place => end_of(place, numbers))
   if present.pinned.any(item => ends[item] != starts[item]) { fail BrokenPromise.pin }
 
+  moves = differences(starts, ends)
+  if max_moves is some(limit)
+      and moves.size > limit
+      and not are_only_repairs(problem, starts, ends) {
+    fail BrokenPromise.move_limit
+  }
+
   bins = List.filled_by(numbers.size, at => {
     NumberedBin {
       number: numbers[at],
@@ -84,7 +94,7 @@ pub fn assemble_repacking(
 
   Repacking {
     bins,
-    moves: differences(starts, ends),
+    moves,
     unplaceable: packing.unplaceable,
     lower_bound,
     verdict: verdict_for(packing.verdict, proposal.is_held_by_limit),

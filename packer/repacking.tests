@@ -42,3 +42,12 @@ test "a repacking that the limit holds over its bound isn't minimal" {
   expect repacking.verdict == :held_by_limit and not repacking.is_minimal()
   expect assemble_repacking(four_items(), present(), proposal(1, 1, 0), 2).is_minimal()
 }
+
+test "a proposal that's over the limit is refused, unless its moves are only repairs" {
+  expect assemble_repacking(four_items(), present(), proposal(1, 1, 0), 2, 1) succeeds
+  expect assemble_repacking(four_items(), present(), proposal(1, 1, 0), 2, 0) fails :move_limit
+
+  rivals = Problem { ..four_items(), apart: [(0, 1)] }
+  shared = Present { placed: [(0, 7), (1, 7)] }
+  expect assemble_repacking(rivals, shared, proposal(1, 0, 0), 2, 0).moves.size == 1
+}
