@@ -117,6 +117,33 @@ export fn repack(
   max_moves: MoveLimit? = none,
   max_steps: Steps = default_max_steps,
 ) -> Repacking fails ProblemError | PresentError {
+  claim if succeeds {
+    problem.is_well_formed() and present.is_well_formed(problem.items.size)
+  }
+
+  claim if fails ProblemError(error) { problem.has_mistake(error) }
+  claim if fails PresentError(error) { present.has_mistake(problem.items.size, error) }
+  claim if succeeds { result.packing().lists_each_item_once(problem) }
+  claim if succeeds {
+    result.packing().lists_items_in_order() and result.is_in_order()
+  }
+
+  claim if succeeds { result.packing().has_no_empty_bin() }
+  claim if succeeds {
+    every bin in result.packing().bins {
+      bin.is_within_capacity(problem) and bin.obeys_pairs(problem)
+    }
+  }
+
+  claim if succeeds {
+    every entry in result.unplaceable {
+      fits_nowhere(problem, entry.item) and is_first_reason(problem, entry.item, entry.reason)
+    }
+  }
+
+  claim if succeeds { result.keeps_pins(present) }
+  claim if succeeds { result.lists_each_move(present) }
+
   problem.validate()
   starts = present.bins_by_item(problem.items.size)
   grouping = group_items(problem)

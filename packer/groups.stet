@@ -58,6 +58,13 @@ pub spec fn are_marked_apart(problem: Problem, items: [Int], others: [Int]) -> B
   }
 }
 
+// Whether the bounds can rely on this grouping.
+pub spec fn Grouping.is_grouping_of(self, problem: Problem) -> Bool {
+  (every group in @groups { group.is_group_of(problem) })
+    and are_separate(@groups, @unplaceable)
+    and conflicts_are_marked(problem, @groups)
+}
+
 pub fn group_items(problem: Problem) -> Grouping {
   proved require problem.is_well_formed()
 

@@ -127,6 +127,12 @@ pub fn assemble(
     every entry in result.unplaceable { places.get(entry.item) == :nowhere(entry.reason) }
   }
 
+  claim if succeeds {
+    every number, bin in result.bins {
+      every item: Int { bin.items.has(item) == (places.get(item) == :bin(number)) }
+    }
+  }
+
   claim if succeeds { result.lists_items_in_order() }
   claim if succeeds { result.has_no_empty_bin() }
   claim if succeeds { is_packing(result.bins, problem, result.unplaceable) }

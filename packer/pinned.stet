@@ -17,6 +17,9 @@ pub data Pinned { groups: List<Group>, catalog: Catalog, lower_bound: Int, has_p
 
 // `starts` has each item's present bin. The pins have to be ones that can be kept.
 pub fn Pinned.new(problem: Problem, grouping: Grouping, pinned: [Int], starts: [Int?]) -> Pinned {
+  proved require problem.is_well_formed() and grouping.is_grouping_of(problem)
+  proved require every item in pinned { problem.has_item(item) }
+
   plain = with_bound(problem, grouping)
   if pinned.is_empty() { return plain }
 
@@ -41,6 +44,8 @@ pub fn Pinned.first_packing(self) -> List<Load> {
 }
 
 fn with_bound(problem: Problem, grouping: Grouping) -> Pinned {
+  proved require problem.is_well_formed() and grouping.is_grouping_of(problem)
+
   catalog = Catalog(problem.capacity, grouping.groups)
   bound = lower_bound(problem, grouping, find_clique(catalog)) catch _ {
     panic("no two groups in the clique that's found can share a bin")
@@ -50,8 +55,14 @@ fn with_bound(problem: Problem, grouping: Grouping) -> Pinned {
 }
 
 fn with_pins(problem: Problem, pinned: [Int], starts: [Int?]) -> Problem {
+  proved require problem.is_well_formed() and every item in pinned { problem.has_item(item) }
+  claim result.is_well_formed()
+
   var first_in = Map<Int?, Int>(), ties = List<(Int, Int)>()
   for item in pinned {
+    invariant every _, first in first_in { pinned.has(first) }
+    invariant every tie in ties { pinned.has(tie.0) and pinned.has(tie.1) }
+
     ties.push((first_in.get_or_insert(starts[item], item), item))
   }
 

@@ -39,10 +39,61 @@ PresentError is Shown {
   }
 }
 
+// This leaves out whether the pins can be kept.
+pub spec fn Present.is_well_formed(self, item_count: Int) -> Bool {
+  (every pair in @placed { 0 <= pair.0 < item_count and pair.1 >= 0 })
+    and (every pair in @placed { not @has_other_bin(pair.0, pair.1) })
+    and every item in @pinned { @is_placed(item) }
+}
+
+pub spec fn Present.is_placed(self, item: Int) -> Bool {
+  any pair in @placed { pair.0 == item }
+}
+
+spec fn Present.has_other_bin(self, item: Int, bin: Int) -> Bool {
+  any pair in @placed { pair.0 == item and pair.1 != bin }
+}
+
+// Whether what this error says is true. Of pins that can't be kept, it only says that one is named.
+pub spec fn Present.has_mistake(self, item_count: Int, error: PresentError) -> Bool {
+  match error {
+    :unknown_item_placed(item) => @is_placed(item) and not 0 <= item < item_count
+    :negative_bin(item) => any pair in @placed { pair.0 == item and pair.1 < 0 }
+    :two_present_bins(item) => any pair in @placed {
+      pair.0 == item and @has_other_bin(item, pair.1)
+    }
+    :unknown_item_pinned(item) => @pinned.has(item) and not 0 <= item < item_count
+    :new_item_pinned(item) => @pinned.has(item) and not @is_placed(item)
+    :unplaceable_item_pinned(item)
+      | :group_pinned_in_two_bins(item)
+      | :pins_over_capacity(item)
+      | :pins_marked_apart(item) => @is_well_formed(item_count) and @pinned.has(item)
+  }
+}
+
+// Whether this list has each item's present bin.
+pub spec fn Present.has_starts(self, starts: [Int?]) -> Bool {
+  every item, start in starts {
+    every bin: Int { (start == bin) == @placed.has((item, bin)) }
+  }
+}
+
 // Returns each item's present bin, or fails with the first mistake.
 pub fn Present.bins_by_item(self, item_count: Size) -> List<Int?> fails PresentError {
+  claim succeeds == @is_well_formed(item_count)
+  claim if fails PresentError(error) { @has_mistake(item_count, error) }
+  claim if succeeds { result.size == item_count and @has_starts(result) }
+
   var bins = List<Int?>.filled(item_count, none)
-  for (item, bin) in @placed {
+  for at, (item, bin) in @placed {
+    invariant every pair in @placed[..at] {
+      0 <= pair.0 < item_count and pair.1 >= 0 and bins[pair.0] == pair.1
+    }
+
+    invariant every each, start in bins {
+      if start is some(number) { @placed.has((each, number)) }
+    }
+
     if not 0 <= item < item_count { fail :unknown_item_placed(item) }
     if bin < 0 { fail :negative_bin(item) }
     if bins[item] is some(other) and other != bin { fail :two_present_bins(item) }

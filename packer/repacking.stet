@@ -5,7 +5,7 @@
 // proposed.
 
 import ./limit_check { are_only_repairs }
-import ./packing { BrokenRule, Place, Unplaceable, Verdict, assemble }
+import ./packing { Bin, BrokenRule, Packing, Place, Unplaceable, Verdict, assemble, is_packing }
 import ./present { Present, PresentError }
 import ./problem { Problem }
 
@@ -44,6 +44,47 @@ pub type RepackVerdict =
 // Whether it's certain that no packing that keeps the pins has fewer bins.
 export fn Repacking.is_minimal(self) -> Bool { @verdict is :meets_bound | :search_finished }
 
+// The bins and the unplaceable items, in the form that the rules about packings are written for.
+pub spec fn Repacking.packing(self) -> Packing {
+  Packing {
+    bins: unnumbered(@bins),
+    unplaceable: @unplaceable,
+    lower_bound: @lower_bound,
+    verdict: :out_of_steps,
+  }
+}
+
+pub spec fn unnumbered(bins: [NumberedBin]) -> List<Bin> {
+  bins.map(bin => Bin { items: bin.items, spare: bin.spare })
+}
+
+pub spec fn Repacking.puts(self, item: Int, number: Int) -> Bool {
+  any bin in @bins { bin.number == number and bin.items.has(item) }
+}
+
+// No bin's number and no item's move is listed twice.
+pub spec fn Repacking.is_in_order(self) -> Bool {
+  (every at in 1..@bins.size { @bins[at - 1].number < @bins[at].number })
+    and every at in 1..@moves.size { @moves[at - 1].item < @moves[at].item }
+}
+
+// The moves are exactly the differences between the present bins and these.
+pub spec fn Repacking.lists_each_move(self, present: Present) -> Bool {
+  every move: Move {
+    @moves.has(move)
+      == (move.from != move.to
+        and present.placed.has((move.item, move.from))
+        and @puts(move.item, move.to))
+  }
+}
+
+// Each pinned item ends in its present bin, and in no other.
+pub spec fn Repacking.keeps_pins(self, present: Present) -> Bool {
+  every item in present.pinned {
+    every number: Int { @puts(item, number) == present.placed.has((item, number)) }
+  }
+}
+
 pub data Proposal {
   // Each item's place. A bin is known here by its position in `numbers`.
   places: List<Place>,
@@ -66,6 +107,34 @@ pub fn assemble_repacking(
 ) -> Repacking fails BrokenRule | BrokenPromise | PresentError {
   require proposal.places.size == problem.items.size
   proved require problem.is_well_formed()
+
+  claim if succeeds { result.packing().lists_each_item_once(problem) }
+  claim if succeeds {
+    result.packing().lists_items_in_order() and result.packing().has_no_empty_bin()
+  }
+
+  claim if succeeds {
+    is_packing(unnumbered(result.bins), problem, result.unplaceable)
+  }
+
+  claim if succeeds {
+    every entry in result.unplaceable { proposal.places.get(entry.item) == :nowhere(entry.reason) }
+  }
+
+  claim if succeeds { result.is_in_order() }
+  claim if succeeds { result.lists_each_move(present) }
+  claim if succeeds { result.keeps_pins(present) }
+  claim if succeeds {
+    result.lower_bound == lower_bound <= result.bins.size == proposal.numbers.size
+  }
+
+  claim if succeeds {
+    (result.verdict == :meets_bound) == (result.bins.size == lower_bound)
+  }
+
+  claim if succeeds {
+    result.is_minimal() == (result.bins.size == lower_bound or proposal.search_finished)
+  }
 
   (places, numbers) = (proposal.places, proposal.numbers)
   packing = assemble(problem, places, numbers.size, lower_bound, proposal.search_finished)
@@ -92,6 +161,7 @@ pub fn assemble_repacking(
     }
   })
 
+  prove unnumbered(bins) == packing.bins
   Repacking {
     bins,
     moves,
@@ -106,8 +176,28 @@ fn end_of(place: Place, numbers: [Int]) -> Int? {
 }
 
 fn differences(starts: [Int?], ends: [Int?]) -> List<Move> {
+  require ends.size == starts.size
+
+  claim every at in 1..result.size { result[at - 1].item < result[at].item }
+  claim every move: Move {
+    result.has(move)
+      == (0 <= move.item < starts.size
+        and move.from != move.to
+        and starts[move.item] == move.from
+        and ends[move.item] == move.to)
+  }
+
   var moves = List<Move>()
   for item, start in starts {
+    invariant every at in 1..moves.size { moves[at - 1].item < moves[at].item }
+    invariant every move: Move {
+      moves.has(move)
+        == (0 <= move.item < item
+          and move.from != move.to
+          and starts[move.item] == move.from
+          and ends[move.item] == move.to)
+    }
+
     if start is some(from) and ends[item] is some(to) and from != to {
       moves.push(Move { item, from, to })
     }

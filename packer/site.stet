@@ -37,6 +37,8 @@ pub fn Origin.most_at_home(self) -> Int { @homes.map(home => home.items).max() e
 pub data Home { bin: Int, items: Int }
 
 pub fn Site.new(problem: Problem, groups: [Group], present: Present) -> Site fails PresentError {
+  claim if fails PresentError(error) { present.has_mistake(problem.items.size, error) }
+
   starts = present.bins_by_item(problem.items.size)
   var numbers = starts.filter_map(start => start).sorted()
   numbers.dedup()
