@@ -14,7 +14,7 @@ import ./packer/plan { plan }
 import ./packer/present as presents
 import ./packer/problem as problems
 import ./packer/reasons { is_first_reason }
-import ./packer/repacking as repackings { Proposal, assemble_repacking }
+import ./packer/repacking as repackings { Proposal, assemble_repacking, is_pinned_packing }
 import ./packer/search { Search }
 import ./packer/site { Site }
 import ./packer/tighten { tighten }
@@ -144,11 +144,36 @@ export fn repack(
   claim if succeeds { result.keeps_pins(present) }
   claim if succeeds { result.lists_each_move(present) }
 
+  // No packing that keeps the pins beats the bound, and the result is one of those packings.
+  claim if succeeds {
+    every bins: List<NumberedBin> {
+      if is_pinned_packing(bins, problem, present, result.unplaceable) {
+        result.lower_bound <= bins.size
+      }
+    }
+  }
+
+  claim if succeeds {
+    is_pinned_packing(result.bins, problem, present, result.unplaceable)
+  }
+
+  claim if succeeds { result.lower_bound <= result.bins.size }
+  claim if succeeds {
+    (result.verdict == :meets_bound) == (result.bins.size == result.lower_bound)
+  }
+
+  claim if succeeds and result.is_minimal() {
+    result.bins.size == result.lower_bound
+      or any Search.run(search, _, _) returned outcome {
+        outcome is :impossible and search.bin_limit == result.bins.size - 1
+      }
+  }
+
   problem.validate()
   starts = present.bins_by_item(problem.items.size)
   grouping = group_items(problem)
   site = Site(problem, grouping.groups, present)
-  pinned = Pinned(problem, grouping, present.pinned, starts)
+  pinned = Pinned(problem, grouping, present, starts)
 
   best = plan(site, pinned, max_moves else Int.max_value(), max_steps)
 

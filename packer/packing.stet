@@ -133,6 +133,10 @@ pub fn assemble(
     }
   }
 
+  claim if succeeds {
+    every bin in result.bins { bin.items.all_distinct(item => item) }
+  }
+
   claim if succeeds { result.lists_items_in_order() }
   claim if succeeds { result.has_no_empty_bin() }
   claim if succeeds { is_packing(result.bins, problem, result.unplaceable) }
@@ -157,6 +161,7 @@ pub fn assemble(
   for item, place in places {
     invariant every bin in bins { bin.is_within_capacity(problem) }
     invariant every bin in bins { bin.items.is_sorted() }
+    invariant every bin in bins { bin.items.all_distinct(each => each) }
     invariant every entry in unplaceable { entry.item < item }
     invariant every at in 1..unplaceable.size { unplaceable[at - 1].item < unplaceable[at].item }
     invariant every number, bin in bins {

@@ -5,7 +5,7 @@ fn bound(problem: Problem, bins: [Int], pinned: [Int]) -> Int {
 }
 
 test "pins in one bin are tied, and the first of each bin's fills the extra measure" {
-  problem = with_pins(tens([1, 2, 3, 4]), [2, 0, 1, 2], [5, 8, 5, none])
+  problem = with_pins(tens([1, 2, 3, 4]), in_bins([5, 8, 5], pinned: [2, 0, 1, 2]), [5, 8, 5, none])
   expect problem.capacity == [10, 1]
   expect problem.items == [[1, 0], [2, 1], [3, 1], [4, 0]]
   expect group_items(problem).groups.map(group => group.items) == [[0, 2], [1], [3]]

@@ -8,6 +8,7 @@ import ./matching { layout_of, loads_of }
 import ./move_floor { MoveFloor }
 import ./pinned { Pinned }
 import ./repair { keep_only_repairs, repair }
+import ./search { Search }
 import ./settle { settle }
 import ./site { Site }
 import ./tighten { Best, tighten }
@@ -26,6 +27,12 @@ pub data Plan {
 // bins, and it's better at finding a very tight packing. So that gets up to half of the steps
 // first.
 pub fn plan(site: Site, pinned: Pinned, max_moves: Int, max_steps: Int) -> Plan {
+  claim if result.search_finished {
+    any Search.run(finished, _, _) returned outcome {
+      outcome is :impossible and finished.bin_limit == result.numbers.size - 1
+    }
+  }
+
   (catalog, bound) = (pinned.catalog, pinned.lower_bound)
   first = pinned.first_packing()
   if site.numbers.is_empty() {

@@ -85,6 +85,23 @@ pub spec fn Repacking.keeps_pins(self, present: Present) -> Bool {
   }
 }
 
+// Whether these bins are a packing that keeps the pins, however many moves it would take.
+pub spec fn is_pinned_packing(
+  bins: [NumberedBin],
+  problem: Problem,
+  present: Present,
+  left_out: [Unplaceable],
+) -> Bool {
+  is_packing(unnumbered(bins), problem, left_out)
+    and every bin in bins { bin.has_its_pins(present) }
+}
+
+// The bin lists no item twice, and has just the pinned items that have its number.
+pub spec fn NumberedBin.has_its_pins(self, present: Present) -> Bool {
+  @items.all_distinct(item => item)
+    and every item in present.pinned { @items.has(item) == present.placed.has((item, @number)) }
+}
+
 pub data Proposal {
   // Each item's place. A bin is known here by its position in `numbers`.
   places: List<Place>,
@@ -114,7 +131,7 @@ pub fn assemble_repacking(
   }
 
   claim if succeeds {
-    is_packing(unnumbered(result.bins), problem, result.unplaceable)
+    is_pinned_packing(result.bins, problem, present, result.unplaceable)
   }
 
   claim if succeeds {
@@ -139,6 +156,10 @@ pub fn assemble_repacking(
   (places, numbers) = (proposal.places, proposal.numbers)
   packing = assemble(problem, places, numbers.size, lower_bound, proposal.search_finished)
   for at in 1..numbers.size {
+    invariant every later in 0..min(at, numbers.size) {
+      every earlier in 0..later { numbers[earlier] < numbers[later] }
+    }
+
     if numbers[at - 1] >= numbers[at] { fail BrokenPromise.bin_order }
   }
 

@@ -18,7 +18,7 @@ pub fn site_of(problem: Problem, present: Present) -> Site {
 }
 
 pub fn pinned_of(problem: Problem, present: Present) -> Pinned {
-  Pinned(problem, group_items(problem), present.pinned, present.bins_by_item(problem.items.size))
+  Pinned(problem, group_items(problem), present, present.bins_by_item(problem.items.size))
 }
 
 // A problem in one measure, with a capacity of 10.
