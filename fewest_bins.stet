@@ -142,6 +142,7 @@ export fn repack(
   }
 
   claim if succeeds { result.keeps_pins(present) }
+  claim if succeeds { result.keeps_limit(problem, present, max_moves) }
   claim if succeeds { result.lists_each_move(present) }
 
   // No packing that keeps the pins beats the bound, and the result is one of those packings.

@@ -3,7 +3,7 @@
 part of groups
 
 // Two items have the same root exactly when they're tied.
-spec fn are_roots(problem: Problem, roots: [Size]) -> Bool {
+pub spec fn are_roots(problem: Problem, roots: [Size]) -> Bool {
   roots.size == problem.items.size and every one, root in roots {
     every other in 0..roots.size {
       (root == roots[other]) == are_tied(problem.together, one, other)

@@ -71,6 +71,18 @@ pub spec fn Present.has_mistake(self, item_count: Int, error: PresentError) -> B
   }
 }
 
+// Each item's present bin.
+pub spec fn Present.starts(self, item_count: Int) -> List<Int?> {
+  range_list(0, item_count).map(item => @start_of(item))
+}
+
+spec fn Present.start_of(self, item: Int) -> Int? {
+  claim if result is some(bin) { @placed.has((item, bin)) } else { not @is_placed(item) }
+
+  at = try @placed.find_where(pair => pair.0 == item)
+  @placed[at].1
+}
+
 // Whether this list has each item's present bin.
 pub spec fn Present.has_starts(self, starts: [Int?]) -> Bool {
   every item, start in starts {
@@ -82,7 +94,7 @@ pub spec fn Present.has_starts(self, starts: [Int?]) -> Bool {
 pub fn Present.bins_by_item(self, item_count: Size) -> List<Int?> fails PresentError {
   claim succeeds == @is_well_formed(item_count)
   claim if fails PresentError(error) { @has_mistake(item_count, error) }
-  claim if succeeds { result.size == item_count and @has_starts(result) }
+  claim if succeeds { result == @starts(item_count) and @has_starts(result) }
 
   var bins = List<Int?>.filled(item_count, none)
   for at, (item, bin) in @placed {

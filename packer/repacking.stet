@@ -5,6 +5,7 @@
 // proposed.
 
 import ./limit_check { are_only_repairs }
+import ./limit_rule { is_only_repair, only_broken_bins_lose_groups }
 import ./packing { Bin, BrokenRule, Packing, Place, Unplaceable, Verdict, assemble, is_packing }
 import ./present { Present, PresentError }
 import ./problem { Problem }
@@ -60,6 +61,34 @@ pub spec fn unnumbered(bins: [NumberedBin]) -> List<Bin> {
 
 pub spec fn Repacking.puts(self, item: Int, number: Int) -> Bool {
   any bin in @bins { bin.number == number and bin.items.has(item) }
+}
+
+// Each item's bin.
+spec fn Repacking.ends(self, item_count: Int) -> List<Int?> {
+  range_list(0, item_count).map(item => @end_of(item))
+}
+
+spec fn Repacking.end_of(self, item: Int) -> Int? {
+  claim if result is some(number) {
+    @puts(item, number)
+  } else {
+    every bin in @bins { not bin.items.has(item) }
+  }
+
+  at = try @bins.find_where(bin => bin.items.has(item))
+  @bins[at].number
+}
+
+// There are no more moves than the limit, unless they're only repairs.
+pub spec fn Repacking.keeps_limit(
+  self,
+  problem: Problem,
+  present: Present,
+  max_moves: Int?,
+) -> Bool {
+  limit = max_moves else return true
+  @moves.size <= limit
+    or is_only_repair(problem, present.starts(problem.items.size), @ends(problem.items.size))
 }
 
 // No bin's number and no item's move is listed twice.
@@ -141,6 +170,7 @@ pub fn assemble_repacking(
   claim if succeeds { result.is_in_order() }
   claim if succeeds { result.lists_each_move(present) }
   claim if succeeds { result.keeps_pins(present) }
+  claim if succeeds { result.keeps_limit(problem, present, max_moves) }
   claim if succeeds {
     result.lower_bound == lower_bound <= result.bins.size == proposal.numbers.size
   }
@@ -168,10 +198,9 @@ pub fn assemble_repacking(
   if present.pinned.any(item => ends[item] != starts[item]) { fail BrokenPromise.pin }
 
   moves = differences(starts, ends)
-  if max_moves is some(limit)
-      and moves.size > limit
-      and not are_only_repairs(problem, starts, ends) {
-    fail BrokenPromise.move_limit
+  if max_moves is some(limit) and moves.size > limit {
+    if not are_only_repairs(problem, starts, ends) { fail BrokenPromise.move_limit }
+    proof only_broken_bins_lose_groups(problem, starts, ends)
   }
 
   bins = List.filled_by(numbers.size, at => {
@@ -183,13 +212,16 @@ pub fn assemble_repacking(
   })
 
   prove unnumbered(bins) == packing.bins
-  Repacking {
+  repacking = Repacking {
     bins,
     moves,
     unplaceable: packing.unplaceable,
     lower_bound,
     verdict: verdict_for(packing.verdict, proposal.is_held_by_limit),
   }
+
+  prove repacking.ends(problem.items.size) == ends
+  repacking
 }
 
 fn end_of(place: Place, numbers: [Int]) -> Int? {
