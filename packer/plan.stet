@@ -56,7 +56,7 @@ pub fn plan(site: Site, pinned: Pinned, max_moves: Int, max_steps: Int) -> Plan 
     var fresh = layout_of(site, pinned, best.loads)
     settle(site, edit fresh)
     steps_left -= trim_moves(site, edit fresh, floor.moves_for(fresh.bins_in_use), steps_left / 2)
-    if fresh.moves <= max_moves { layout = fresh }
+    if fresh.moves <= max(max_moves, layout.moves) { layout = fresh }
   }
 
   // The moves that are taken back may pay for closing another bin.

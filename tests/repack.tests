@@ -101,3 +101,58 @@ test "added bins take the lowest free numbers, and are listed in order" {
   repacking = repack(tens([9, 9, 9, 9, 9]), in_bins([Int.max_value(), 1]))
   expect repacking.bins.map(bin => bin.number) == [0, 1, 2, 3, Int.max_value()]
 }
+
+test "the same call gives the same answer, and it keeps the rules whatever the steps" (
+  seed: u32,
+  max_moves: u8,
+  steps: u16,
+) {
+  set_time_limit(120s)
+  problem = random_problem(seed, 60)
+  present = Present { ..random_present(problem, seed), pinned: [] }
+  (limit, max_steps) = (max_moves % 30, 4 * Int(steps))
+  repacking = repack(problem, present, limit, max_steps)
+  expect_rules(problem, present, limit, repacking)
+  expect repack(problem, present, limit, max_steps) == repacking
+}
+
+test "an answer that's minimal is left as it is by repacking it again" (seed: u32) {
+  set_time_limit(120s)
+  problem = random_problem(seed, 20)
+  present = random_present(problem, seed)
+  first = repack(problem, present, max_steps: 50_000) catch PresentError(_) { return }
+  if not first.is_minimal() { return }
+
+  placed = first.bins.flat_map(bin => bin.items.map(item => (item, bin.number)))
+  second = repack(problem, Present { ..present, placed }, max_steps: 50_000)
+  expect second.bins == first.bins and second.moves.is_empty()
+}
+
+test "sizes that add up to more than an Int holds are repacked, even with no end of steps" (
+  seed: u32,
+) {
+  set_time_limit(120s)
+  small = random_problem(seed, 7)
+  if small.items.any(sizes => sizes.any(size => size > 1000)) { return }
+
+  factor = Int.max_value() / 1000
+  huge = Problem {
+    ..small,
+    capacity: small.capacity.map(limit => limit * factor),
+    items: small.items.map(sizes => sizes.map(size => size * factor)),
+  }
+
+  present = random_present(small, seed)
+  for max_moves in limits {
+    expected = repack(small, present, max_moves) catch PresentError(_) { return }
+    repacking = repack(huge, present, max_moves, max_steps: Int.max_value())
+    expect_rules(huge, present, max_moves, repacking)
+    expect (repacking.bins.size, repacking.moves.size) == (expected.bins.size, expected.moves.size)
+  }
+}
+
+test "no items need no bins, and neither do items that fit nowhere" {
+  expect repack(tens([]), Present { placed: [] }).bins.is_empty()
+  repacking = repack(tens([11]), in_bins([4]), max_moves: 0)
+  expect repacking.bins.is_empty() and repacking.moves.is_empty() and repacking.is_minimal()
+}
