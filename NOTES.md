@@ -54,6 +54,9 @@ that keeps my pins, however many moves it would take.
 - With no broken bin and no new item, nothing moves unless that saves a bin.
 - The lower bound is at least `pack`'s, and at least the number of bins with pins.
 - With no present bins, the number of bins, the bound and the verdict are `pack`'s.
+- All of its searches share `max_steps`, which they may pass by a sweep over the items. They stop
+  sooner when they seem to be stuck, so even endless steps don't promise the fewest bins within a
+  limit. With no limit, they do.
 - A pin may be repeated, and so may an item's present bin if it's the same bin.
 - A mistake in the problem is reported before one in the present bins or pins. When pins can't be
   kept, the item that's named is a pinned one whose group is part of the trouble.

@@ -2,7 +2,8 @@
 Packs items into as few identical bins as it can: jobs onto machines, or parcels into crates. A bin
 can have several capacities, and pairs of items can be kept together or apart. It starts with a
 largest-first packing, works out a lower bound, and searches for a tighter packing until it meets
-the bound, rules out anything better, or runs out of steps.
+the bound, rules out anything better, or runs out of steps. It can also repack items that are
+already in bins, with few moves.
 
 ## Using it
 Add it to a Stet project with `stet add PATH_TO_THIS_FOLDER local/fewest_bins`.
@@ -51,6 +52,55 @@ packing = pack(Problem(capacity=[10], items=[[4], [4], [3], [3], [3], [3]], apar
 print([bin.items for bin in packing.bins], packing.is_minimal())
 ```
 
+## Repacking
+`repack` starts from where the items are now. It aims for the fewest bins that the limit on moves
+allows, and then for few moves. So with no limit, it will move many items to save one bin.
+
+```stet
+import local/fewest_bins { Present, Problem, repack }
+
+fn main() {
+  problem = Problem { capacity: [10], items: [[4], [4], [5], [4], [2], [1]] }
+  present = Present {
+    placed: [(0, 3), (1, 3), (2, 7), (3, 7), (4, 9)],  // Each is (item, bin). Item 5 is new.
+    pinned: [2],  // This has to stay in bin 7. A pin holds the item's whole group.
+  }
+
+  repacking = repack(problem, present, max_moves: 5)
+  for bin in repacking.bins { Console.print("bin {bin.number}: {bin.items}") }
+  for move in repacking.moves { Console.print("move {move.item} from {move.from} to {move.to}") }
+}
+```
+```text
+bin 3: [0, 1, 4]
+bin 7: [2, 3, 5]
+move 4 from 9 to 3
+```
+**Only the end state keeps the capacities and pairs.** The moves aren't a safe order to work in: two
+items may have to change places, and a bin may be over its capacity until both have moved.
+
+| A `Repacking` has | Which is |
+|-|-|
+| `bins` | Each bin's `number`, `items` and `spare` room, in order of number. Emptied bins aren't listed. Bins are added only if every present bin stays in use, and take the lowest free numbers |
+| `moves` | Each `item` that ends in another bin, with `from` and `to`, in item order. New and unplaceable items aren't moves |
+| `unplaceable` | As in a `Packing` |
+| `lower_bound` | A number of bins that no packing that keeps the pins can beat, whatever the limit |
+| `verdict` | As in a `Packing`, or `:held_by_limit` if fewer bins would do but no way to reach them was found within the limit. `is_minimal()` is then false |
+
+A present bin is *broken* if its items, with everything tied to them, exceed a capacity, include an
+apart pair, or are now in several bins. It's always repaired. **Repairs count towards `max_moves`,
+but are made even if they exceed it.** Then every move is out of a broken bin, and no group whose
+items all left their bins would fit back in one of those, beside the groups that stayed there. The
+fewest moves aren't promised, but NOTES.md says which needless ones are ruled out.
+
+`repack` fails with a `ProblemError` as `pack` does. It fails with a `PresentError`, which names an
+item, for a negative bin number, two present bins for one item, a present bin or pin for an item
+that doesn't exist, a pin on a new item, or pins that can't be kept. That means a group pinned in
+two bins, or a bin whose pinned groups exceed a capacity or include an apart pair.
+
+In Python it's `repack(problem, Present(placed=[(0, 3), (1, 3)], pinned=[0]), max_moves=5)`, and a
+move's `from` is `from_`.
+
 ## How long it takes
 `pack(problem, max_steps: 1_000_000)` limits the search, and 0 skips it. The default of 100 million
 steps takes about a second on a thousand items, several on 100,000 or with dozens of measures, and
@@ -63,10 +113,18 @@ The first packing and the bound aren't counted in the steps. They take up to abo
 they grow faster than the items do: 100,000 items in 20 measures take about 5 seconds, and a million
 in five take about 15.
 
-## What's proved, checked and tested
-The claims are at the top of `pack`, in fewest_bins.stet. They say nothing about a call that panics
-or never ends.
+`repack` takes the same `max_steps`, and about as long as `pack`: a second or so on a thousand
+items, and several on 100,000. With 0 steps it makes the repairs and places the new items, and takes
+the largest-first packing instead if that saves a bin within the limit. The work that isn't counted
+in the steps takes about twice as long as `pack`'s. Plain packing's search gets at most half of the
+steps, so even with no limit, a hard problem may end with slightly more bins than `pack` finds.
+bench/repack.stet shows the bins and moves after several kinds of change.
 
+## What's proved, checked and tested
+The claims are at the top of `pack` and `repack`, in fewest_bins.stet. They say nothing about a call
+that panics or never ends.
+
+### `pack`
 **Proved,** for every call that returns:
 - A problem is refused exactly when it has one of the mistakes above, and the `ProblemError` names
   one that it really has.
@@ -98,3 +156,30 @@ bug in this package, and `pack` would panic:
 - Its time and memory, on drawn problems with up to 100,000 items or two million pairs. Most of the
   latter are in slow/many_pairs.stet, which is run by hand.
 - `pack` ends without a panic.
+
+### `repack`
+What's proved or checked above about items, spare room, capacities, pairs, the bound and "minimal"
+holds for `repack` too, with the bound and "minimal" being about the packings that keep the pins.
+
+**Proved,** for every call that returns:
+- A call with one of the mistakes above gets no answer, and the error names a mistake that it really
+  has. Of pins that can't be kept, it's only proved that the item named is pinned.
+- The moves are exactly the differences between the present bins and the answer, in item order.
+
+**Checked on every call,** in the same way as above:
+- The bins are in order of number, and no number is used twice.
+- Each pinned item ends in its present bin.
+- There are no more moves than the limit, unless they're only repairs, as described above.
+
+**Only tested,** mostly against a plain reading of the rules on drawn problems of up to 60 items:
+- Pins are only refused if they can't be kept, and the item that's named is at fault.
+- Which numbers the added bins take, that no move is needless, and that with no broken bin and no
+  new item, nothing moves unless that saves a bin.
+- The bound is at least `pack`'s, and at least the number of bins with pins. With no present bins,
+  the number of bins, the bound and the verdict are `pack`'s. `:held_by_limit` is only given when
+  fewer bins would do.
+- How few the bins and moves are. On up to seven items, they match the best of every possible
+  answer. On larger problems, the proofs would allow one that only makes the repairs.
+- A finished search missed nothing, the same call gives the same answer, and `repack` ends without a
+  panic. Its time is tested on 100,000 items, and with many measures by slow/many_pins.stet, which
+  is run by hand.
