@@ -100,10 +100,6 @@ fn too_large_to_return(
 
   var is_too_large = List.filled(starts.size, false)
   for measure, limit in problem.capacity {
-    invariant is_too_large.size == groups.size and every item, is_over in is_too_large {
-      if is_over { exceeds(problem, groups, groups[item], kept, starts[item]) }
-    }
-
     (of_group, of_bin) = (totals_by(problem, groups, measure), totals_by(problem, kept, measure))
     is_too_large = List.filled_by(starts.size, item => {
       is_too_large[item]

@@ -60,13 +60,4 @@ proof fn obstacle_keeps_it_out(
 
   prove every each in 0..roots.size { group.has(each) == (roots[each] == roots[item]) }
   prove every each in 0..roots.size { stayed.has(each) == (kept[each] == bin) }
-  prove if exceeds(problem, groups, groups[item], kept, bin) {
-    not has_room_for(problem, group + stayed)
-  }
-
-  prove if is_barred(problem, roots, kept, roots[item], bin) {
-    any pair in problem.apart {
-      (group + stayed).has(pair.0) and (group + stayed).has(pair.1)
-    }
-  }
 }

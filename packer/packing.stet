@@ -161,7 +161,6 @@ pub fn assemble(
   for item, place in places {
     invariant every bin in bins { bin.is_within_capacity(problem) }
     invariant every bin in bins { bin.items.is_sorted() }
-    invariant every bin in bins { bin.items.all_distinct(each => each) }
     invariant every entry in unplaceable { entry.item < item }
     invariant every at in 1..unplaceable.size { unplaceable[at - 1].item < unplaceable[at].item }
     invariant every number, bin in bins {

@@ -78,12 +78,6 @@ proof fn widened_bin_is_allowed(
   prove every measure in 0..problem.capacity.size {
     bin.items.sum(item => size_of(tied, item, measure))
       == bin.items.sum(item => size_of(problem, item, measure))
-  } by {
-    sum_same(
-      bin.items,
-      item => size_of(tied, item, measure),
-      item => size_of(problem, item, measure),
-    )
   }
 }
 

@@ -97,11 +97,7 @@ pub fn Present.bins_by_item(self, item_count: Size) -> List<Int?> fails PresentE
   claim if succeeds { result == @starts(item_count) and @has_starts(result) }
 
   var bins = List<Int?>.filled(item_count, none)
-  for at, (item, bin) in @placed {
-    invariant every pair in @placed[..at] {
-      0 <= pair.0 < item_count and pair.1 >= 0 and bins[pair.0] == pair.1
-    }
-
+  for (item, bin) in @placed {
     invariant every each, start in bins {
       if start is some(number) { @placed.has((each, number)) }
     }

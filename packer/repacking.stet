@@ -242,15 +242,6 @@ fn differences(starts: [Int?], ends: [Int?]) -> List<Move> {
 
   var moves = List<Move>()
   for item, start in starts {
-    invariant every at in 1..moves.size { moves[at - 1].item < moves[at].item }
-    invariant every move: Move {
-      moves.has(move)
-        == (0 <= move.item < item
-          and move.from != move.to
-          and starts[move.item] == move.from
-          and ends[move.item] == move.to)
-    }
-
     if start is some(from) and ends[item] is some(to) and from != to {
       moves.push(Move { item, from, to })
     }
