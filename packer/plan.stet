@@ -1,5 +1,6 @@
 // Decides where each group goes in a repacking, and which number each bin has.
 
+import ./around { pack_around_stayers }
 import ./catalog { Load }
 import ./consolidate { close_bins, trim_moves }
 import ./every_way { try_every_way }
@@ -43,6 +44,11 @@ pub fn plan(site: Site, pinned: Pinned, max_moves: Int, max_steps: Int) -> Plan 
   repaired = repair(site, max_steps / 4)
   var layout = repaired.layout, steps_left = max_steps - repaired.steps
   (floor, allowed) = (MoveFloor(site), max(max_moves, layout.moves))
+
+  // A packing from empty bins may move nearly every item, so the limit may bar it.
+  if allowed < site.origins.sum(origin => origin.placed) {
+    steps_left -= pack_around_stayers(site, edit layout, bound, steps_left / 3)
+  }
 
   // The search ignores moves, so it only goes one bin further than the limit could.
   reachable = floor.bins_for(allowed)
