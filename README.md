@@ -116,8 +116,8 @@ in five take about 15.
 `repack` takes the same `max_steps`, and about as long as `pack`: a second or so on a thousand
 items, and several on 100,000. With 0 steps it makes the repairs and places the new items, and takes
 the largest-first packing instead if that saves a bin within the limit. The work that isn't counted
-in the steps takes about twice as long as `pack`'s. Plain packing's search gets at most half of the
-steps, so even with no limit, a hard problem may end with slightly more bins than `pack` finds.
+in the steps takes about twice as long as `pack`'s. With no limit, plain packing's search gets about
+half of the steps, so a hard problem may end with slightly more bins than `pack` finds.
 bench/repack.stet shows the bins and moves after several kinds of change.
 
 ## What's proved, checked and tested

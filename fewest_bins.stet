@@ -1,5 +1,4 @@
-// Packs weighted items into as few identical bins as it can, from empty bins or from where they
-// are.
+// Packs weighted items into as few identical bins as it can, and repacks them with few moves.
 
 pub module
 

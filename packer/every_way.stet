@@ -5,8 +5,7 @@ import ./layout { Layout }
 import ./settle { settle }
 import ./site { Site }
 
-// The ways multiply with each group, so it would seldom finish with more groups, or gain by more
-// steps.
+// The ways multiply with each group, so more groups or steps than these would seldom help.
 const most_groups = 16
 const most_steps = 20_000_000
 

@@ -12,8 +12,8 @@ import ./problem { Problem }
 import ./reasons { group_of, has_room_for, total_size }
 
 // Whether no group whose items all left their bins would fit back in one of those, beside the
-// groups that stayed there. Then every move is out of a broken bin, since a sound one would take it
-// back.
+// groups that stayed there. Then every move is out of a broken bin, since any other would have
+// room.
 pub fn are_only_repairs(problem: Problem, starts: [Int?], ends: [Int?]) -> Bool {
   proved require problem.is_well_formed()
   proved require starts.size == problem.items.size and ends.size == problem.items.size
@@ -83,8 +83,7 @@ fn bins_kept(roots: [Size], starts: [Int?], ends: [Int?]) -> List<Int?> {
   List.filled_by(ends.size, item => if stayed.has(roots[item]) { ends[item] } else { none })
 }
 
-// For each item, returns whether its group and those that stayed in its present bin are over a
-// capacity.
+// Whether each item's group and those that stayed in its present bin are over a capacity.
 fn too_large_to_return(
   problem: Problem,
   groups: [Int?],

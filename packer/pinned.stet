@@ -16,8 +16,7 @@ import ./present { Present }
 import ./problem { Problem }
 import ./repacking { NumberedBin, is_pinned_packing, unnumbered }
 
-// The problem with its pins, in the form that the search takes. With no pins, it's just the
-// problem.
+// The problem with its pins, in the form that the search takes. With none, it's unchanged.
 pub data Pinned { groups: List<Group>, catalog: Catalog, lower_bound: Int, has_pins: Bool = false }
 
 // `starts` has each item's present bin. The pins have to be ones that can be kept.

@@ -11,8 +11,8 @@ spec fn are_pinned_together(present: Present, one: Int, other: Int) -> Bool {
   }
 }
 
-// `tied` is the problem with pairs for the pins that share a bin, and a mark on at most one of
-// them.
+// `tied` is the problem with pairs for the pins that share a bin, and a mark on at most one in
+// each.
 spec fn ties_pins(tied: Problem, problem: Problem, present: Present) -> Bool {
   tied.capacity == problem.capacity + [1]
     and tied.items.size == problem.items.size

@@ -25,8 +25,7 @@ pub data Plan {
 }
 
 // Small changes to the present bins save moves, but only plain packing's search can rule out fewer
-// bins, and it's better at finding a very tight packing. So that gets up to half of the steps
-// first.
+// bins, and it's better at finding a very tight packing. So it goes first, with half of the steps.
 pub fn plan(site: Site, pinned: Pinned, max_moves: Int, max_steps: Int) -> Plan {
   claim if result.search_finished {
     any Search.run(finished, _, _) returned outcome {

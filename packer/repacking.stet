@@ -1,8 +1,7 @@
 // What a caller who repacks gets back, and the only code that builds it.
 //
 // As with a packing, the rest of the package just proposes a place for each item. This module lists
-// the moves, and refuses a proposal that breaks a pin or the limit, so its claims hold whatever is
-// proposed.
+// the moves, and refuses a proposal that breaks a pin or the limit, so its claims always hold.
 
 import ./limit_check { are_only_repairs }
 import ./limit_rule { is_only_repair, only_broken_bins_lose_groups }

@@ -1,8 +1,7 @@
 // The groups and the bins that they're in now, which is all that stays fixed during a repacking.
 //
 // From here on, groups are numbered largest first, and present bins from 0 with no gaps. A group's
-// homes are the present bins of its items, so a new group has none, and one that's split has
-// several.
+// homes are the present bins of its items, so a new group has none, and a split one has several.
 
 import ./catalog { Catalog }
 import ./groups { Group }

@@ -1,5 +1,4 @@
-// Repacks 100,000 items from many kinds of start. `repack` panics if it breaks a rule that must
-// hold.
+// Repacks 100,000 items from many kinds of start. `repack` panics if it breaks a pin or the limit.
 
 import fewest_bins { MoveLimit, Present, Problem, Repacking, pack, repack }
 import random
@@ -7,7 +6,7 @@ import tasks { Limits }
 
 const item_count = 100_000
 
-// Scripts get a development build, in which the slowest takes about a fifth of the time limit.
+// Scripts get a development build, in which the slowest takes about a tenth of the time limit.
 const steps = 10_000_000
 const time_limit = Limits { cpu: :total(30s) }
 
