@@ -1,10 +1,8 @@
 # Notes
 ## Open questions about the spec
-- **What's the verdict when the limit on moves holds a repacking back?** The ticket only says that
-  it isn't minimal. `:out_of_steps` would be untrue, so a repacking has a fourth verdict,
-  `:held_by_limit`. It has a type of its own, so that code which matches on a `Verdict` still builds.
-- **What comes first when the repairs alone exceed the limit?** We aim for few moves and then for
-  few bins, so we'd add a bin to save a move. The other choice is the repair with the fewest bins.
+- **What if a pinned item is in a retired bin?** The ticket says that every item moves out, but a
+  pinned item never moves (rule 7). No answer could keep both rules, so the call is refused, naming
+  the item. The other choice is to let retiring override the pin.
 
 ## Rules that must always hold
 These are about packing and repacking alike. For a repacking, "no packing" in 5 and 6 means none
@@ -20,8 +18,11 @@ that keeps my pins, however many moves it would take.
 8. I never get more moves than my limit, unless every move is out of a broken bin, and no group
    whose items all left their bins would fit back in one of those, beside the groups that stayed.
    A present bin is broken if its items, with everything tied to them, exceed a capacity, include
-   an apart pair, or are now in several bins.
+   an apart pair, or are now in several bins. A retired bin with items is broken too, and nothing
+   fits back in it.
 9. The moves listed are exactly the differences between my present bins and the answer.
+10. No answer has an item in a retired bin.
+11. Every move out of a retired bin is listed, with that bin's number.
 
 ## Other rules
 - A group that's too large for a bin, or is also marked apart, is reported whole as unplaceable,
@@ -45,12 +46,16 @@ that keeps my pins, however many moves it would take.
 
 ### Repacking
 - It aims for the fewest bins within the limit, and then for few moves. Repairs count as moves.
+  When they alone exceed the limit, few moves come before few bins.
+- An answer that the limit holds back has a verdict of its own, `:held_by_limit`.
 - Bins are listed by number, and moves by item. New and unplaceable items aren't moves.
 - A pin holds the item's whole group in the item's present bin.
-- Emptied bins aren't listed. Bins are added only if every present bin stays in use, and take the
-  lowest free numbers. A bin that has only unplaceable items is still a present bin.
+- Emptied bins aren't listed. Bins are added only if every present bin that isn't retired stays in
+  use, and take the lowest numbers that are neither present nor retired. A bin that has only
+  unplaceable items is still a present bin.
 - No move is needless: no group could go to the present bin of one of its items, all else unchanged,
-  and so lower the moves without adding to the bins in use or breaking a capacity, pair or pin.
+  and so lower the moves without adding to the bins in use, using a retired bin, or breaking a
+  capacity, pair or pin.
 - With no broken bin and no new item, nothing moves unless that saves a bin.
 - The lower bound is at least `pack`'s, and at least the number of bins with pins.
 - With no present bins, the number of bins, the bound and the verdict are `pack`'s.
@@ -58,5 +63,5 @@ that keeps my pins, however many moves it would take.
   sooner when they seem to be stuck, so even endless steps don't promise the fewest bins within a
   limit. With no limit, they do.
 - A pin may be repeated, and so may an item's present bin if it's the same bin.
-- A mistake in the problem is reported before one in the present bins or pins. When pins can't be
-  kept, the item that's named is a pinned one whose group is part of the trouble.
+- A mistake in the problem is reported before one in the present bins, retired bins or pins. When
+  pins can't be kept, the item that's named is a pinned one whose group is part of the trouble.
