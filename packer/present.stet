@@ -6,20 +6,24 @@ pub data Present {
   placed: List<(Int, Int)>,
   // The items that have to stay in their present bins, each with its whole group.
   pinned: List<Int> = [],
+  // The numbers of the bins that are going out of service. Their items move out, and none go in.
+  retired: List<Int> = [],
 }
 
-// Why the present bins or the pins were refused.
+// Why the present bins, the retired bins or the pins were refused.
 pub type PresentError =
   | unknown_item_placed(item: Int)
   | negative_bin(item: Int)
   | two_present_bins(item: Int)
   | unknown_item_pinned(item: Int)
   | new_item_pinned(item: Int)
-  // The rest are pins that can't be kept. Each names a pinned item.
+  // The next five are pins that can't be kept. Each names a pinned item.
   | unplaceable_item_pinned(item: Int)
   | group_pinned_in_two_bins(item: Int)
   | pins_over_capacity(item: Int)
   | pins_marked_apart(item: Int)
+  | pinned_in_retired_bin(item: Int)
+  | negative_retired_bin(number: Int)
 
 PresentError is Shown {
   fn text(self) -> Text {
@@ -35,15 +39,18 @@ PresentError is Shown {
         "item {item}'s group doesn't fit beside the other pins in its bin"
       :pins_marked_apart(item) =>
         "item {item}'s group is marked apart from another pinned in its bin"
+      :pinned_in_retired_bin(item) => "item {item} is pinned, but its present bin is retired"
+      :negative_retired_bin(number) => "retired bin {number} has a negative number"
     }
   }
 }
 
-// This leaves out whether the pins can be kept.
+// This leaves out whether the sizes and pairs let the pins be kept.
 pub spec fn Present.is_well_formed(self, item_count: Int) -> Bool {
   (every pair in @placed { 0 <= pair.0 < item_count and pair.1 >= 0 })
     and (every pair in @placed { not @has_other_bin(pair.0, pair.1) })
-    and every item in @pinned { @is_placed(item) }
+    and (every number in @retired { number >= 0 })
+    and every item in @pinned { @is_placed(item) and not @is_in_retired_bin(item) }
 }
 
 pub spec fn Present.is_placed(self, item: Int) -> Bool {
@@ -54,7 +61,12 @@ spec fn Present.has_other_bin(self, item: Int, bin: Int) -> Bool {
   any pair in @placed { pair.0 == item and pair.1 != bin }
 }
 
-// Whether what this error says is true. Of pins that can't be kept, it only says that one is named.
+spec fn Present.is_in_retired_bin(self, item: Int) -> Bool {
+  any pair in @placed { pair.0 == item and @retired.has(pair.1) }
+}
+
+// Whether what this error says is true. Of pins that the sizes or pairs rule out, it only says that
+// one is named.
 pub spec fn Present.has_mistake(self, item_count: Int, error: PresentError) -> Bool {
   match error {
     :unknown_item_placed(item) => @is_placed(item) and not 0 <= item < item_count
@@ -68,6 +80,8 @@ pub spec fn Present.has_mistake(self, item_count: Int, error: PresentError) -> B
       | :group_pinned_in_two_bins(item)
       | :pins_over_capacity(item)
       | :pins_marked_apart(item) => @is_well_formed(item_count) and @pinned.has(item)
+    :pinned_in_retired_bin(item) => @pinned.has(item) and @is_in_retired_bin(item)
+    :negative_retired_bin(number) => @retired.has(number) and number < 0
   }
 }
 
@@ -108,9 +122,15 @@ pub fn Present.bins_by_item(self, item_count: Size) -> List<Int?> fails PresentE
     bins[item] = bin
   }
 
+  if @retired.first_where(number => number < 0) is some(number) {
+    fail :negative_retired_bin(number)
+  }
+
+  retired = Set.of(@retired)
   for item in @pinned {
     if not 0 <= item < item_count { fail :unknown_item_pinned(item) }
-    if bins[item] is none { fail :new_item_pinned(item) }
+    bin = bins[item] else fail :new_item_pinned(item)
+    if retired.has(bin) { fail :pinned_in_retired_bin(item) }
   }
 
   bins
