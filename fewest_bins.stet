@@ -141,6 +141,7 @@ export fn repack(
   }
 
   claim if succeeds { result.keeps_pins(present) }
+  claim if succeeds { result.empties_retired_bins(present) }
   claim if succeeds { result.keeps_limit(problem, present, max_moves) }
   claim if succeeds { result.lists_each_move(present) }
 
@@ -186,7 +187,7 @@ export fn repack(
   }
 
   assemble_repacking(problem, present, proposal, pinned.lower_bound, max_moves) catch _ {
-    panic("the repacker uses every bin, and keeps every capacity, pair, pin, limit and bound")
+    panic("no bin is empty or retired, and every capacity, pair, pin, limit and bound is kept")
   }
 }
 

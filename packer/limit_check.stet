@@ -12,13 +12,18 @@ import ./problem { Problem }
 import ./reasons { group_of, has_room_for, total_size }
 
 // Whether no group whose items all left their bins would fit back in one of those, beside the
-// groups that stayed there. Then every move is out of a broken bin, since any other would have
-// room.
-pub fn are_only_repairs(problem: Problem, starts: [Int?], ends: [Int?]) -> Bool {
+// groups that stayed there. Nothing fits back in a retired bin. Then every move is out of a broken
+// bin, since any other would have room.
+pub fn are_only_repairs(
+  problem: Problem,
+  starts: [Int?],
+  ends: [Int?],
+  retired: [Int] = [],
+) -> Bool {
   proved require problem.is_well_formed()
   proved require starts.size == problem.items.size and ends.size == problem.items.size
 
-  claim if result { none_fits_back(problem, starts, ends) }
+  claim if result { none_fits_back(problem, starts, ends, retired) }
 
   roots = find_roots(problem)
   kept = bins_kept(roots, starts, ends)
@@ -38,14 +43,21 @@ pub fn are_only_repairs(problem: Problem, starts: [Int?], ends: [Int?]) -> Bool 
     if kept[a] is some(bin) { barred.add((roots[b], bin)) }
   }
 
+  out_of_service = Set.of(retired)
   for item, start in starts {
     invariant every earlier in 0..item {
-      if starts[earlier] is some(bin) and ends[earlier] is not none and kept[earlier] is none {
+      if starts[earlier] is some(bin)
+          and not retired.has(bin)
+          and ends[earlier] is not none
+          and kept[earlier] is none {
         not can_share(problem, group_of(problem, earlier) + stayers(problem, starts, ends, bin))
       }
     }
 
-    if start is some(bin) and ends[item] is not none and kept[item] is none {
+    if start is some(bin)
+        and not out_of_service.has(bin)
+        and ends[item] is not none
+        and kept[item] is none {
       if not is_too_large[item] and not barred.has((roots[item], bin)) { return false }
       proof obstacle_keeps_it_out(problem, starts, ends, roots, groups, kept, item, bin)
     }

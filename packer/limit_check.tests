@@ -25,6 +25,18 @@ test "a pair marked apart is a reason, and so is joining the rest of a group" {
   expect are_only_repairs(tied, [0, 1], [1, 1]) and not are_only_repairs(tied, [0, 1], [2, 2])
 }
 
+test "nothing fits back in a retired bin, but its items are no reason for others to leave" {
+  expect are_only_repairs(tens([6, 6]), [0, 1], [2, 1], retired: [0])
+  expect not are_only_repairs(tens([6, 6]), [0, 1], [2, 1], retired: [3])
+  expect not are_only_repairs(tens([6, 6]), [0, 1], [1, 2], retired: [0])
+}
+
+test "a group that's partly in a retired bin may still fit back in its other bin" {
+  tied = Problem { ..tens([1, 1]), together: [(0, 1)] }
+  expect are_only_repairs(tied, [0, 1], [1, 1], retired: [0])
+  expect not are_only_repairs(tied, [0, 1], [2, 2], retired: [0])
+}
+
 test "it agrees with the plain reading of the rule" (seed: u32, max_moves: u8) {
   problem = random_problem(seed, 16)
   present = random_present(problem, seed)

@@ -1,6 +1,7 @@
 // When moves may exceed the limit, in the words of NOTES.md. Only claims use this module.
 //
-// `starts` has each item's present bin, and `ends` has its bin in the answer.
+// `starts` has each item's present bin, and `ends` has its bin in the answer. `retired` has the
+// numbers of the retired bins.
 
 import ./problem { Problem }
 import ./reasons {
@@ -8,17 +9,18 @@ import ./reasons {
 }
 
 // Every move is out of a broken bin, and no group whose items all left would fit back.
-pub spec fn is_only_repair(problem: Problem, starts: [Int?], ends: [Int?]) -> Bool {
-  none_fits_back(problem, starts, ends) and every item, start in starts {
+pub spec fn is_only_repair(problem: Problem, starts: [Int?], ends: [Int?], retired: [Int]) -> Bool {
+  none_fits_back(problem, starts, ends, retired) and every item, start in starts {
     if start is some(from) and bin_at(ends, item) is some(to) and from != to {
-      is_broken(problem, starts, from)
+      is_broken(problem, starts, retired, from)
     }
   }
 }
 
-pub spec fn none_fits_back(problem: Problem, starts: [Int?], ends: [Int?]) -> Bool {
+pub spec fn none_fits_back(problem: Problem, starts: [Int?], ends: [Int?], retired: [Int]) -> Bool {
   every item, start in starts {
     if start is some(from)
+        and not retired.has(from)
         and bin_at(ends, item) is not none
         and not has_stayed(problem, starts, ends, item) {
       not can_share(problem, group_of(problem, item) + stayers(problem, starts, ends, from))
@@ -26,10 +28,12 @@ pub spec fn none_fits_back(problem: Problem, starts: [Int?], ends: [Int?]) -> Bo
   }
 }
 
-// The bin's items, with everything tied to them, can't share a bin or are now in several.
-spec fn is_broken(problem: Problem, starts: [Int?], bin: Int) -> Bool {
+// The bin is retired, or its items, with everything tied to them, can't share a bin or are now in
+// several.
+spec fn is_broken(problem: Problem, starts: [Int?], retired: [Int], bin: Int) -> Bool {
   items = tied_to_bin(problem, starts, bin)
-  not can_share(problem, items)
+  retired.has(bin)
+    or not can_share(problem, items)
     or any item in items { bin_at(starts, item) is some(other) and other != bin }
 }
 
@@ -63,21 +67,26 @@ pub spec fn bin_at(bins: [Int?], item: Int) -> Int? {
 }
 
 // A bin that isn't broken would take back any group that left it.
-pub proof fn only_broken_bins_lose_groups(problem: Problem, starts: [Int?], ends: [Int?]) {
+pub proof fn only_broken_bins_lose_groups(
+  problem: Problem,
+  starts: [Int?],
+  ends: [Int?],
+  retired: [Int],
+) {
   require problem.is_well_formed(),
     starts.size == problem.items.size,
     ends.size == problem.items.size
   require every pair in problem.together { ends[pair.0] == ends[pair.1] }
-  require none_fits_back(problem, starts, ends)
-  claim is_only_repair(problem, starts, ends)
+  require none_fits_back(problem, starts, ends, retired)
+  claim is_only_repair(problem, starts, ends, retired)
 
   prove every item, start in starts {
     if start is some(from) and ends[item] is some(to) and from != to {
-      is_broken(problem, starts, from)
+      is_broken(problem, starts, retired, from)
     }
   } by {
     if start is some(from) and ends[item] is some(to) and from != to {
-      move_is_from_a_broken_bin(problem, starts, ends, item, from)
+      move_is_from_a_broken_bin(problem, starts, ends, retired, item, from)
     }
   }
 }
@@ -86,6 +95,7 @@ proof fn move_is_from_a_broken_bin(
   problem: Problem,
   starts: [Int?],
   ends: [Int?],
+  retired: [Int],
   item: Int,
   from: Int,
 ) {
@@ -93,9 +103,9 @@ proof fn move_is_from_a_broken_bin(
     starts.size == problem.items.size,
     ends.size == problem.items.size
   require every pair in problem.together { ends[pair.0] == ends[pair.1] }
-  require none_fits_back(problem, starts, ends)
+  require none_fits_back(problem, starts, ends, retired)
   require problem.has_item(item), starts[item] == from, ends[item] is some(to) and to != from
-  claim is_broken(problem, starts, from)
+  claim is_broken(problem, starts, retired, from)
 
   prove every one in 0..ends.size {
     every other in 0..ends.size {
@@ -108,7 +118,7 @@ proof fn move_is_from_a_broken_bin(
     tied_items_end_together(problem.together, ends, one, other)
   }
 
-  if not is_broken(problem, starts, from) {
+  if not is_broken(problem, starts, retired, from) {
     (all, group, stayed) = (
       tied_to_bin(problem, starts, from),
       group_of(problem, item),

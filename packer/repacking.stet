@@ -1,7 +1,8 @@
 // What a caller who repacks gets back, and the only code that builds it.
 //
 // As with a packing, the rest of the package just proposes a place for each item. This module lists
-// the moves, and refuses a proposal that breaks a pin or the limit, so its claims always hold.
+// the moves, and refuses a proposal that breaks a pin or the limit or uses a retired bin, so its
+// claims always hold.
 
 import ./limit_check { are_only_repairs }
 import ./limit_rule { is_only_repair, only_broken_bins_lose_groups }
@@ -87,7 +88,12 @@ pub spec fn Repacking.keeps_limit(
 ) -> Bool {
   limit = max_moves else return true
   @moves.size <= limit
-    or is_only_repair(problem, present.starts(problem.items.size), @ends(problem.items.size))
+    or is_only_repair(
+      problem,
+      present.starts(problem.items.size),
+      @ends(problem.items.size),
+      present.retired,
+    )
 }
 
 // No bin's number and no item's move is listed twice.
@@ -111,6 +117,18 @@ pub spec fn Repacking.keeps_pins(self, present: Present) -> Bool {
   every item in present.pinned {
     every number: Int { @puts(item, number) == present.placed.has((item, number)) }
   }
+}
+
+// No bin in the answer is retired. So each item that's now in one is either listed as moving from
+// it, or is unplaceable.
+pub spec fn Repacking.empties_retired_bins(self, present: Present) -> Bool {
+  (every bin in @bins { not present.retired.has(bin.number) })
+    and every (item, number) in present.placed {
+      if present.retired.has(number) {
+        (any move in @moves { move.item == item and move.from == number })
+          or any entry in @unplaceable { entry.item == item }
+      }
+    }
 }
 
 // Whether these bins are a packing that keeps the pins, however many moves it would take.
@@ -140,7 +158,7 @@ pub data Proposal {
   is_held_by_limit: Bool = false,
 }
 
-pub type BrokenPromise = bin_order | pin | move_limit
+pub type BrokenPromise = bin_order | retired_bin | pin | move_limit
 
 // Builds the repacking that puts each item in its place.
 pub fn assemble_repacking(
@@ -169,6 +187,7 @@ pub fn assemble_repacking(
   claim if succeeds { result.is_in_order() }
   claim if succeeds { result.lists_each_move(present) }
   claim if succeeds { result.keeps_pins(present) }
+  claim if succeeds { result.empties_retired_bins(present) }
   claim if succeeds { result.keeps_limit(problem, present, max_moves) }
   claim if succeeds {
     result.lower_bound == lower_bound <= result.bins.size == proposal.numbers.size
@@ -192,14 +211,20 @@ pub fn assemble_repacking(
     if numbers[at - 1] >= numbers[at] { fail BrokenPromise.bin_order }
   }
 
+  retired = Set.of(present.retired)
+  if numbers.any(number => retired.has(number)) { fail BrokenPromise.retired_bin }
+
   starts = present.bins_by_item(problem.items.size)
   ends = places.map(place => end_of(place, numbers))
   if present.pinned.any(item => ends[item] != starts[item]) { fail BrokenPromise.pin }
 
   moves = differences(starts, ends)
   if max_moves is some(limit) and moves.size > limit {
-    if not are_only_repairs(problem, starts, ends) { fail BrokenPromise.move_limit }
-    proof only_broken_bins_lose_groups(problem, starts, ends)
+    if not are_only_repairs(problem, starts, ends, present.retired) {
+      fail BrokenPromise.move_limit
+    }
+
+    proof only_broken_bins_lose_groups(problem, starts, ends, present.retired)
   }
 
   bins = List.filled_by(numbers.size, at => {

@@ -51,3 +51,15 @@ test "a proposal that's over the limit is refused, unless its moves are only rep
   shared = Present { placed: [(0, 7), (1, 7)] }
   expect assemble_repacking(rivals, shared, proposal(1, 0, 0), 2, 0).moves.size == 1
 }
+
+test "a proposal that leaves or puts an item in a retired bin is refused" {
+  retiring = Present { ..present(), retired: [each(3, 7)] }
+  expect assemble_repacking(four_items(), retiring, proposal(1, 1, 0), 2) fails :retired_bin
+}
+
+test "a move out of a retired bin is listed, and may exceed the limit" {
+  retiring = Present { ..present(), retired: [3] }
+  renumbered = Proposal { ..proposal(1, 1, 0), numbers: [0, 7] }
+  expect assemble_repacking(four_items(), retiring, renumbered, 2, 0).moves
+    == [Move { item: 1, from: 3, to: 7 }]
+}
