@@ -108,8 +108,8 @@ export fn pack(problem: Problem, max_steps: Steps = default_max_steps) -> Packin
 
 // Packs the items again from where they are now. It aims for the fewest bins that `max_moves` moves
 // can reach, and then for few moves. Repairs to broken bins count as moves, but are made even if
-// they exceed the limit. Only the end state keeps the capacities and pairs, and a bin may break
-// them while the moves are under way.
+// they exceed the limit, and emptying a retired bin is one. Only the end state keeps the capacities
+// and pairs, and a bin may break them while the moves are under way.
 export fn repack(
   problem: Problem,
   present: Present,

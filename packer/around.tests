@@ -13,7 +13,7 @@ test "new items that largest-first packs badly are packed well, and nothing move
 
 test "it finds as few bins as there would be if all that stays were pinned" (seed: u32) {
   problem = random_problem(seed, 12)
-  present = random_present(problem, seed)
+  present = random_present(problem, seed, retires: each(false, true))
   site = site_of(problem, present) catch PresentError(_) { return }
   first = repair(site).layout
   stayers = present.placed.filter(((item, number)) => {

@@ -5,7 +5,7 @@ import ../tests/repack_model { every_outcome }
 
 test "it finds the best answer alone, and with no steps it changes nothing" (seed: u32, limit: u8) {
   problem = random_problem(seed, 6)
-  present = random_present(problem, seed)
+  present = random_present(problem, seed, retires: each(false, true))
   site = site_of(problem, present) catch PresentError(_) { return }
   first = repair(site).layout
   max_moves = Int(limit % 5)

@@ -39,12 +39,12 @@ test "a group that's partly in a retired bin may still fit back in its other bin
 
 test "it agrees with the plain reading of the rule" (seed: u32, max_moves: u8) {
   problem = random_problem(seed, 16)
-  present = random_present(problem, seed)
+  present = random_present(problem, seed, retires: each(false, true))
   repacking = repack(problem, present, max_moves, 2000) catch PresentError(_) { return }
   ends = List.filled_by(problem.items.size, item => {
     repacking.bins.first_where(bin => bin.items.has(item)).map(bin => bin.number)
   })
 
-  expect are_only_repairs(problem, present.bins_by_item(ends.size), ends)
+  expect are_only_repairs(problem, present.bins_by_item(ends.size), ends, present.retired)
     == is_only_repair(problem, present, repacking)
 }

@@ -20,7 +20,7 @@ test "each load goes to the bin that has most of it" {
 
 test "a packing keeps its loads and its pins, and only adds bins when it has to" (seed: u32) {
   problem = random_problem(seed, 30)
-  present = random_present(problem, seed)
+  present = random_present(problem, seed, retires: each(false, true))
   site = site_of(problem, present) catch PresentError(_) { return }
   pinned = pinned_of(problem, present)
   loads = pinned.first_packing()

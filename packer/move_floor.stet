@@ -6,6 +6,7 @@ import ./site { Site }
 pub type MoveFloor { present_bins: Int, totals: List<Int> }
 
 // A split group has to leave all but one of its homes, and the others have to leave a closed bin.
+// An item in a retired bin moves in any case.
 pub fn MoveFloor.new(site: Site) -> MoveFloor {
   var costs = List<Int?>.filled(site.numbers.size, 0), total = 0
   for origin in site.origins {

@@ -78,9 +78,9 @@ pub fn plan(site: Site, pinned: Pinned, max_moves: Int, max_steps: Int) -> Plan 
   numbered(site, layout, best)
 }
 
-// Gives the added bins that are in use the lowest numbers that no present bin has.
+// Gives the added bins that are in use the lowest numbers that are neither present nor retired.
 fn numbered(site: Site, layout: Layout, best: Best) -> Plan {
-  taken = Set.of(site.numbers)
+  taken = Set.of(site.numbers).union(site.retired)
   var bins = List<(Int, Int)>(), free = 0
   for bin, load in layout.loads {
     if load.is_empty() { continue }

@@ -27,8 +27,8 @@ pub fn tens(sizes: [Int]) -> Problem {
 }
 
 // Has the first items in these bins. Any later ones are new.
-pub fn in_bins(bins: [Int], pinned: [Int] = []) -> Present {
-  Present { placed: List.filled_by(bins.size, item => (item, bins[item])), pinned }
+pub fn in_bins(bins: [Int], pinned: [Int] = [], retired: [Int] = []) -> Present {
+  Present { placed: List.filled_by(bins.size, item => (item, bins[item])), pinned, retired }
 }
 
 // Makes a well-formed problem. It may have repeated sizes, zeros, items that are too large, and
@@ -57,8 +57,8 @@ pub fn random_problem(seed: Int, max_items: Int) -> Problem {
 }
 
 // Puts most of the items in a few bins, which are mostly sound or else chosen blindly. It's
-// well-formed, but may have pins that can't be kept.
-pub fn random_present(problem: Problem, seed: Int) -> Present {
+// well-formed, but may have pins that can't be kept. `retires` adds retired bins to the same draw.
+pub fn random_present(problem: Problem, seed: Int, retires: Bool = false) -> Present {
   var rng = random.new(seed + 1)
   (new, blind) = ([0.0, 0.0, 0.2, 0.6][rng.below(4)], [0.0, 0.0, 0.2, 1.0][rng.below(4)])
   pinned = [0.0, 0.0, 0.1, 0.4][rng.below(4)]
@@ -77,7 +77,23 @@ pub fn random_present(problem: Problem, seed: Int) -> Present {
   }
 
   rng.shuffle(edit present.placed)
+  if retires { retire_some(edit present, 2 * numbers.size, edit rng) }
   present
+}
+
+// Retires a few, many or all of the numbers below `end`, and repeats one. A pin in a retired bin
+// gets the call refused, so those are usually dropped.
+fn retire_some(edit present: Present, end: Int, edit rng: random.Rng) {
+  share = [0.1, 0.2, 0.3, 0.5, 1.0][rng.below(5)]
+  var retired = List.filled_by(end, number => number).filter(_ => rng.chance(share))
+  retired.grow_by(2, rng.choice(present.placed).map(pair => pair.1) else 0)
+  rng.shuffle(edit retired)
+  if rng.chance(0.9) {
+    leaving = present.placed.filter(pair => retired.has(pair.1)).map(pair => pair.0)
+    present.pinned.retain(item => not leaving.has(item))
+  }
+
+  present.retired = retired
 }
 
 fn random_pairs(edit rng: random.Rng, item_count: Int, count: Int) -> List<(Int, Int)> {

@@ -2,6 +2,7 @@
 //
 // From here on, groups are numbered largest first, and present bins from 0 with no gaps. A group's
 // homes are the present bins of its items, so a new group has none, and a split one has several.
+// A retired bin is left out of those, so nothing can be put in it, and its items always move.
 
 import ./catalog { Catalog }
 import ./groups { Group }
@@ -15,15 +16,17 @@ pub data Site {
   // Each item's group, unless it's unplaceable.
   group_of: List<Int?>,
   origins: List<Origin>,
-  // The caller's number for each present bin, in ascending order.
+  // The caller's number for each present bin that isn't retired, in ascending order.
   numbers: List<Int>,
+  // The caller's numbers for the retired bins.
+  retired: Set<Int>,
 }
 
 // Where a group is now.
 pub data Origin {
   // In ascending order of their bins.
   homes: List<Home>,
-  // How many of its items have a present bin.
+  // How many of its items have a present bin, even a retired one.
   placed: Int,
   // The bin that it has to stay in.
   pin: Int? = none,
@@ -39,20 +42,24 @@ pub fn Site.new(problem: Problem, groups: [Group], present: Present) -> Site fai
   claim if fails PresentError(error) { present.has_mistake(problem.items.size, error) }
 
   starts = present.bins_by_item(problem.items.size)
-  var numbers = starts.filter_map(start => start).sorted()
+  retired = Set.of(present.retired)
+  in_service =
+    starts.map(start => if start is some(number) and retired.has(number) { none } else { start })
+  var numbers = in_service.filter_map(start => start).sorted()
   numbers.dedup()
-  bins = starts.map(start => start.map(number => numbers.partition_point(each => each < number)))
+  bins =
+    in_service.map(start => start.map(number => numbers.partition_point(each => each < number)))
 
   catalog = Catalog.with_one_group_each(problem.capacity, groups)
   var group_of = List<Int?>.filled(problem.items.size, none), origins = List<Origin>()
   for group, kind in catalog.kinds {
     items = groups[kind.groups[0]].items
     for item in items { group_of[item] = group }
-    placed = items.filter_map(item => bins[item])
-    origins.push(Origin { homes: homes_from(placed), placed: placed.size })
+    homes = homes_from(items.filter_map(item => bins[item]))
+    origins.push(Origin { homes, placed: items.count(item => starts[item] is not none) })
   }
 
-  var site = Site { catalog, group_of, origins, numbers }
+  var site = Site { catalog, group_of, origins, numbers, retired }
   site.add_pins(present.pinned, bins)
   site
 }
@@ -65,7 +72,7 @@ pub fn homes_from(bins: [Int]) -> List<Home> {
 fn Site.add_pins(edit self, pinned: [Int], bins: [Int?]) fails PresentError {
   var spare = List.filled(@numbers.size, @catalog.capacity)
   for item in pinned {
-    bin = bins[item] else panic("a pinned item has a present bin")
+    bin = bins[item] else panic("a pinned item has a present bin that isn't retired")
     group = @group_of[item] else fail :unplaceable_item_pinned(item)
     if @origins[group].pin is some(pin) {
       if pin != bin { fail :group_pinned_in_two_bins(item) }

@@ -15,6 +15,13 @@ test "a split group has a home in each of its bins, and a pin holds all of it" {
   expect [0, 1, 2].map(bin => site.items_at_home(1, bin)) == [1, 2, 0]
 }
 
+test "a retired bin is nobody's home, but its items still count as placed" {
+  problem = Problem { ..tens([1, 1, 1]), together: [(0, 1), (1, 2)] }
+  site = site_of(problem, in_bins([1, 1, 4], retired: [1]))
+  expect site.numbers == [4]
+  expect site.origins == [Origin { homes: [Home { bin: 0, items: 1 }], placed: 3 }]
+}
+
 test "a group may be pinned twice in one bin, but not in two" {
   problem = Problem { ..tens([3, 3, 3]), together: [(0, 1), (1, 2)] }
   expect site_of(problem, in_bins([1, 1, 4], pinned: [0, 1, 0])) succeeds

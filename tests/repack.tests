@@ -9,7 +9,8 @@ fn named_item(error: PresentError) -> Int {
     :unplaceable_item_pinned(item)
       | :group_pinned_in_two_bins(item)
       | :pins_over_capacity(item)
-      | :pins_marked_apart(item) => item
+      | :pins_marked_apart(item)
+      | :pinned_in_retired_bin(item) => item
     else => panic("the present bins and pins are well-formed")
   }
 }
@@ -17,7 +18,7 @@ fn named_item(error: PresentError) -> Int {
 test "every repacking keeps the rules, and only pins that can't be kept are refused" (seed: u32) {
   set_time_limit(120s)
   problem = random_problem(seed, 24)
-  present = random_present(problem, seed)
+  present = random_present(problem, seed, retires: each(false, true))
   for max_moves in limits {
     repacking = repack(problem, present, max_moves, max_steps: 5000) catch PresentError(error) {
       expect is_pin_at_fault(problem, present, named_item(error))
@@ -34,7 +35,7 @@ test "every repacking keeps the rules, and only pins that can't be kept are refu
 test "no packing that keeps the pins beats the bound, or an answer that's minimal" (seed: u32) {
   set_time_limit(120s)
   problem = random_problem(seed, 6)
-  present = random_present(problem, seed)
+  present = random_present(problem, seed, retires: each(false, true))
   fewest = every_outcome(problem, present).map(((bins, _)) => bins).min() else {
     expect repack(problem, present) fails PresentError(_)
     return
@@ -57,7 +58,7 @@ test "no packing that keeps the pins beats the bound, or an answer that's minima
 // The fewest moves over the limit come first, then the fewest bins, and then the fewest moves.
 fn expect_the_best(seed: Int) {
   problem = random_problem(seed, 7)
-  present = random_present(problem, seed)
+  present = random_present(problem, seed, retires: each(false, true))
   outcomes = every_outcome(problem, present)
   for max_moves in limits {
     limit = max_moves else Int.max_value()
@@ -109,7 +110,7 @@ test "the same call gives the same answer, and it keeps the rules whatever the s
 ) {
   set_time_limit(120s)
   problem = random_problem(seed, 60)
-  present = Present { ..random_present(problem, seed), pinned: [] }
+  present = Present { ..random_present(problem, seed, retires: each(false, true)), pinned: [] }
   (limit, max_steps) = (max_moves % 30, 4 * Int(steps))
   repacking = repack(problem, present, limit, max_steps)
   expect_rules(problem, present, limit, repacking)
@@ -119,7 +120,7 @@ test "the same call gives the same answer, and it keeps the rules whatever the s
 test "an answer that's minimal is left as it is by repacking it again" (seed: u32) {
   set_time_limit(120s)
   problem = random_problem(seed, 20)
-  present = random_present(problem, seed)
+  present = random_present(problem, seed, retires: each(false, true))
   first = repack(problem, present, max_steps: 50_000) catch PresentError(_) { return }
   if not first.is_minimal() { return }
 
@@ -142,7 +143,7 @@ test "sizes that add up to more than an Int holds are repacked, even with no end
     items: small.items.map(sizes => sizes.map(size => size * factor)),
   }
 
-  present = random_present(small, seed)
+  present = random_present(small, seed, retires: each(false, true))
   for max_moves in limits {
     expected = repack(small, present, max_moves) catch PresentError(_) { return }
     repacking = repack(huge, present, max_moves, max_steps: Int.max_value())

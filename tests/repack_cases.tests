@@ -4,10 +4,10 @@ import fewest_bins { Move, NumberedBin, Present, Problem, Repacking, Unplaceable
 import random
 import ../packer/samples { in_bins, tens }
 
-fn numbers(repacking: Repacking) -> List<Int> { repacking.bins.map(bin => bin.number) }
+pub fn numbers(repacking: Repacking) -> List<Int> { repacking.bins.map(bin => bin.number) }
 
 // The bins, the moves, the bound, and whether it's minimal.
-fn summary(repacking: Repacking) -> (Int, Int, Int, Bool) {
+pub fn summary(repacking: Repacking) -> (Int, Int, Int, Bool) {
   (repacking.bins.size, repacking.moves.size, repacking.lower_bound, repacking.is_minimal())
 }
 

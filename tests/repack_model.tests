@@ -20,7 +20,9 @@ fn with_companions(problem: Problem, items: [Int]) -> List<Int> {
 fn is_broken(problem: Problem, present: Present, number: Int) -> Bool {
   own = present.placed.filter(pair => pair.1 == number).map(pair => pair.0)
   items = with_companions(problem, own)
-  not can_share_a_bin(problem, items) or starts_of(present, items).any(start => start != number)
+  (present.retired.has(number) and not own.is_empty())
+    or not can_share_a_bin(problem, items)
+    or starts_of(present, items).any(start => start != number)
 }
 
 // Whether this item is pinned, and its group is part of the reason that the pins can't be kept.
@@ -39,6 +41,7 @@ pub fn is_pin_at_fault(problem: Problem, present: Present, item: Int) -> Bool {
 
   present.pinned.has(item)
     and (elsewhere.any(other => group.has(other))
+      or present.retired.any(number => start_of(present, item) == number)
       or is_over.has(true)
       or problem.apart.any(
         ((a, b)) => held.has(a) and held.has(b) and (group.has(a) or group.has(b))
@@ -63,6 +66,7 @@ pub fn expect_rules(problem: Problem, present: Present, max_moves: Int?, repacki
   unplaceable = repacking.unplaceable
   expect_valid(problem, Packing { bins, unplaceable, lower_bound: 0, verdict: :out_of_steps })
   expect present.pinned.all(item => end_of(repacking, item) == start_of(present, item))
+  expect present.retired.all(number => items_in(repacking, number).is_empty())
 
   var moves = List<Move>()
   for item in 0..problem.items.size {
@@ -91,9 +95,11 @@ fn expect_numbering(present: Present, bins: [NumberedBin]) {
   expect numbers == Set.of(numbers).keys().sorted()
 
   added = numbers.filter(number => not before.has(number))
-  free = List.filled_by(numbers.size, number => number).filter(number => not before.has(number))
+  taken = before + present.retired
+  free = List.filled_by(taken.size + added.size, at => at).filter(number => not taken.has(number))
   expect added == free.first_items(added.size)
-  expect added.is_empty() or before.all(number => numbers.has(number))
+  expect added.is_empty()
+    or before.all(number => numbers.has(number) or present.retired.has(number))
 }
 
 fn expect_no_needless_move(problem: Problem, present: Present, repacking: Repacking) {
@@ -104,6 +110,7 @@ fn expect_no_needless_move(problem: Problem, present: Present, repacking: Repack
       adds_a_bin = items_in(repacking, start).is_empty() and items_in(repacking, end) != group
       expect moves_to(present, group, start) >= moves_to(present, group, end)
         or adds_a_bin
+        or present.retired.has(start)
         or not can_share_a_bin(problem, items_in(repacking, start) + group)
     }
   }
@@ -118,7 +125,9 @@ pub fn is_only_repair(problem: Problem, present: Present, repacking: Repacking) 
   for group in groups.filter(each => not stayed.has(each)) {
     for start in starts_of(present, group) {
       beside = stayed.filter(other => end_of(repacking, other[0]) == start).flatten()
-      if can_share_a_bin(problem, beside + group) { return false }
+      if not present.retired.has(start) and can_share_a_bin(problem, beside + group) {
+        return false
+      }
     }
   }
 
@@ -129,7 +138,8 @@ pub fn is_only_repair(problem: Problem, present: Present, repacking: Repacking) 
 pub fn every_outcome(problem: Problem, present: Present) -> List<(Int, Int)> {
   if not present.pinned.all(item => is_placeable(problem, item)) { return [] }
 
-  var bins = present_bins(present).map(number => Trial { number, items: [] })
+  usable = present_bins(present).filter(number => not present.retired.has(number))
+  var bins = usable.map(number => Trial { number, items: [] })
   var found = Set<(Int, Int)>()
   try_groups(problem, present, placeable_groups(problem), edit bins, 0, edit found)
   found.keys()
