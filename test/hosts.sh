@@ -26,4 +26,13 @@ try:
     assert False, "a pin on a new item is refused"
 except PresentError.new_item_pinned as error:
     assert error.item == 0
+
+repacking = repack(problem, Present(placed=placed, retired=[3]), max_moves=0)
+assert [(move.item, move.from_, move.to) for move in repacking.moves] == [(0, 3, 9), (1, 3, 9)]
+
+try:
+    repack(problem, Present(placed=placed, retired=[3, -1]))
+    assert False, "a negative retired bin is refused"
+except PresentError.negative_retired_bin as error:
+    assert error.number == -1
 END

@@ -1,4 +1,5 @@
-// Repacks 100,000 items from many kinds of start. `repack` panics if it breaks a pin or the limit.
+// Repacks 100,000 items from many kinds of start. `repack` panics if it breaks a pin or the limit,
+// or uses a retired bin.
 
 import fewest_bins { MoveLimit, Present, Problem, Repacking, pack, repack }
 import random
@@ -30,8 +31,8 @@ fn summary(result: Repacking) -> (Int, Int, Int, Bool) {
 }
 
 // Puts each run of this many items in a bin.
-fn in_runs(length: Int, pinned: [Int] = []) -> Present {
-  Present { placed: List.filled_by(item_count, item => (item, item / length)), pinned }
+fn in_runs(length: Int, pinned: [Int] = [], retired: [Int] = []) -> Present {
+  Present { placed: List.filled_by(item_count, item => (item, item / length)), pinned, retired }
 }
 
 fn every_nth(step: Int) -> List<Int> { List.filled_by(item_count / step, at => at * step) }
@@ -48,6 +49,25 @@ fn half_full_bins() {
   pins = List.filled_by(12_000, bin => 5 * (bin * 7 % 20_000) + bin % 5)
   pinned = run("half full, pinned", problem, in_runs(5, pins))
   check(summary(pinned) == (12_000, 40_000, 12_000, true), "only the bins with pins stay")
+}
+
+// These are cases 7 and 8 of tests/retire_cases.tests, a hundred times as large.
+fn retired_bins() {
+  problem = Problem { capacity: [100], items: List<List<Int>>.filled(item_count, [10]) }
+  present = in_runs(5, retired: List.filled_by(2000, bin => bin))
+  emptied = run("retired, no moves allowed", problem, present, 0)
+  check(summary(emptied) == (18_000, 10_000, 10_000, false), "only the retired bins are emptied")
+
+  held = run("retired, held", problem, present, 15_000)
+  check(summary(held) == (17_000, 15_000, 10_000, false), "the rest of the limit closes bins")
+
+  free = run("retired", problem, present)
+  check(summary(free) == (10_000, 50_000, 10_000, true), "retiring adds no moves to a merge")
+
+  all = run("all retired", problem, in_runs(5, retired: List.filled_by(20_000, bin => bin)), 0)
+  check(summary(all) == (10_000, 100_000, 10_000, true), "every item moves")
+  numbers = all.bins.map(bin => bin.number)
+  check(numbers == List.filled_by(10_000, at => 20_000 + at), "added bins follow the retired ones")
 }
 
 fn mixed_jobs() {
@@ -68,6 +88,8 @@ fn mixed_jobs() {
   )
   _ = run("every bin broken, held", problem, in_runs(5), 0)
   _ = run("every bin broken, pinned", problem, in_runs(5, every_nth(10)))
+  _ = run("broken or retired, held", problem, in_runs(5, retired: every_nth(2)), 0)
+  _ = run("a bin each, half retired", problem, in_runs(1, retired: every_nth(2)))
 
   singles = Problem { ..problem, together: [] }
   check(run("all pinned", singles, in_runs(1, every_nth(1))).is_minimal(), "pins are a bound")
@@ -100,6 +122,7 @@ fn crowded_bins() {
 
 fn main() {
   half_full_bins()
+  retired_bins()
   mixed_jobs()
   crowded_bins()
 }

@@ -86,6 +86,25 @@ test "with no present bins, the bins, bound and verdict are plain packing's" (
   expect repacking.verdict.name == packing.verdict.name
 }
 
+test "retiring bins packs as well as giving their items as new, and lists those moves too" (
+  seed: u32,
+  max_moves: u8,
+) {
+  set_time_limit(120s)
+  problem = random_problem(seed, 40)
+  present = Present { ..random_present(problem, seed, retires: true), pinned: [] }
+  as_new = Present { placed: present.placed.filter(((_, bin)) => not present.retired.has(bin)) }
+  limit = Int(max_moves % 20)
+  expected = repack(problem, as_new, limit, max_steps: 20_000)
+  leaving = present.placed.count(((item, bin)) => {
+    present.retired.has(bin) and not expected.unplaceable.any(entry => entry.item == item)
+  })
+
+  repacking = repack(problem, present, limit + leaving, max_steps: 20_000)
+  expect (repacking.bins.size, repacking.verdict) == (expected.bins.size, expected.verdict)
+  expect repacking.moves.size == expected.moves.size + leaving
+}
+
 test "the search keeps the pins, and may rule out what the bound can't" {
   // The pins close a ring of five items that can't share a bin with their neighbors.
   problem = Problem { ..tens([1, 1, 1, 1, 1]), apart: [(0, 1), (1, 2), (2, 3), (3, 4)] }
