@@ -13,7 +13,9 @@ import ./packer/plan { plan }
 import ./packer/present as presents
 import ./packer/problem as problems
 import ./packer/reasons { is_first_reason }
-import ./packer/repacking as repackings { Proposal, assemble_repacking, is_pinned_packing }
+import ./packer/repacking as repackings {
+  Proposal, assemble_repacking, is_pinned_packing, retired_items_are_listed,
+}
 import ./packer/search { Search }
 import ./packer/site { Site }
 import ./packer/tighten { tighten }
@@ -141,9 +143,12 @@ export fn repack(
   }
 
   claim if succeeds { result.keeps_pins(present) }
-  claim if succeeds { result.empties_retired_bins(present) }
   claim if succeeds { result.keeps_limit(problem, present, max_moves) }
   claim if succeeds { result.lists_each_move(present) }
+  claim if succeeds { result.uses_no_retired_bin(present) }
+  claim if succeeds { result.lists_moves_from_retired_bins(present) } by {
+    retired_items_are_listed(result, problem, present)
+  }
 
   // No packing that keeps the pins beats the bound, and the result is one of those packings.
   claim if succeeds {

@@ -119,16 +119,18 @@ pub spec fn Repacking.keeps_pins(self, present: Present) -> Bool {
   }
 }
 
-// No bin in the answer is retired. So each item that's now in one is either listed as moving from
-// it, or is unplaceable.
-pub spec fn Repacking.empties_retired_bins(self, present: Present) -> Bool {
-  (every bin in @bins { not present.retired.has(bin.number) })
-    and every (item, number) in present.placed {
-      if present.retired.has(number) {
-        (any move in @moves { move.item == item and move.from == number })
-          or any entry in @unplaceable { entry.item == item }
-      }
+pub spec fn Repacking.uses_no_retired_bin(self, present: Present) -> Bool {
+  every bin in @bins { not present.retired.has(bin.number) }
+}
+
+// Each item that's now in a retired bin is listed as moving from it, unless it's unplaceable.
+pub spec fn Repacking.lists_moves_from_retired_bins(self, present: Present) -> Bool {
+  every (item, number) in present.placed {
+    if present.retired.has(number) {
+      (any move in @moves { move.item == item and move.from == number })
+        or any entry in @unplaceable { entry.item == item }
     }
+  }
 }
 
 // Whether these bins are a packing that keeps the pins, however many moves it would take.
@@ -187,7 +189,7 @@ pub fn assemble_repacking(
   claim if succeeds { result.is_in_order() }
   claim if succeeds { result.lists_each_move(present) }
   claim if succeeds { result.keeps_pins(present) }
-  claim if succeeds { result.empties_retired_bins(present) }
+  claim if succeeds { result.uses_no_retired_bin(present) }
   claim if succeeds { result.keeps_limit(problem, present, max_moves) }
   claim if succeeds {
     result.lower_bound == lower_bound <= result.bins.size == proposal.numbers.size
@@ -279,4 +281,20 @@ table verdict_for(verdict: Verdict, is_held_by_limit: Bool) -> RepackVerdict {
   :search_finished | _     => :search_finished
   :out_of_steps    | false => :out_of_steps
   :out_of_steps    | true  => :held_by_limit
+}
+
+// A placeable item ends in some bin, which isn't retired, so that's a difference and is listed.
+pub proof fn retired_items_are_listed(repacking: Repacking, problem: Problem, present: Present) {
+  require present.is_well_formed(problem.items.size)
+  require is_pinned_packing(repacking.bins, problem, present, repacking.unplaceable)
+  require repacking.lists_each_move(present), repacking.uses_no_retired_bin(present)
+  claim repacking.lists_moves_from_retired_bins(present)
+
+  prove every (item, from) in present.placed {
+    if repacking.end_of(item) is some(to) {
+      not present.retired.has(from) or repacking.moves.has(Move { item, from, to })
+    } else {
+      any entry in repacking.unplaceable { entry.item == item }
+    }
+  }
 }
