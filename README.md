@@ -3,7 +3,7 @@ Packs items into as few identical bins as it can: jobs onto machines, or parcels
 can have several capacities, and pairs of items can be kept together or apart. It starts with a
 largest-first packing, works out a lower bound, and searches for a tighter packing until it meets
 the bound, rules out anything better, or runs out of steps. It can also repack items that are
-already in bins, with few moves.
+already in bins, with few moves, and take bins out of service.
 
 ## Using it
 Add it to a Stet project with `stet add PATH_TO_THIS_FOLDER local/fewest_bins`.
@@ -81,7 +81,7 @@ items may have to change places, and a bin may be over its capacity until both h
 
 | A `Repacking` has | Which is |
 |-|-|
-| `bins` | Each bin's `number`, `items` and `spare` room, in order of number. Emptied bins aren't listed. Bins are added only if every present bin stays in use, and take the lowest free numbers |
+| `bins` | Each bin's `number`, `items` and `spare` room, in order of number. Emptied bins aren't listed. Bins are added only if every present bin that isn't retired stays in use, and take the lowest numbers that are neither present nor retired |
 | `moves` | Each `item` that ends in another bin, with `from` and `to`, in item order. New and unplaceable items aren't moves |
 | `unplaceable` | As in a `Packing` |
 | `lower_bound` | A number of bins that no packing that keeps the pins can beat, whatever the limit |
@@ -96,10 +96,40 @@ fewest moves aren't promised, but NOTES.md says which needless ones are ruled ou
 `repack` fails with a `ProblemError` as `pack` does. It fails with a `PresentError`, which names an
 item, for a negative bin number, two present bins for one item, a present bin or pin for an item
 that doesn't exist, a pin on a new item, or pins that can't be kept. That means a group pinned in
-two bins, or a bin whose pinned groups exceed a capacity or include an apart pair.
+two bins, a bin whose pinned groups exceed a capacity or include an apart pair, or a pinned item in
+a retired bin. A negative retired number is a `PresentError` too, which names the number.
 
 In Python it's `repack(problem, Present(placed=[(0, 3), (1, 3)], pinned=[0]), max_moves=5)`, and a
 move's `from` is `from_`.
+
+### Retiring bins
+To take bins out of service, leave their items in `placed`, and list their numbers in `retired`.
+
+```stet
+import local/fewest_bins { Present, Problem, repack }
+
+fn main() {
+  problem = Problem { capacity: [10], items: [[4], [4], [5], [4], [2]] }
+  present = Present { placed: [(0, 3), (1, 3), (2, 7), (3, 7), (4, 9)], retired: [3] }
+
+  repacking = repack(problem, present, max_moves: 0)
+  for move in repacking.moves { Console.print("move {move.item} from {move.from} to {move.to}") }
+}
+```
+```text
+move 0 from 3 to 9
+move 1 from 3 to 9
+```
+- Nothing goes into a retired bin, and each item in one is listed as a move out of it. An
+  unplaceable item is reported as usual, and isn't a move.
+- A retired bin with items is broken, and nothing fits back in it. So emptying it is a repair, which
+  counts towards `max_moves` and is made even beyond it.
+- A number may be repeated, or be that of a bin with no items. Keep listing a bin for as long as
+  it's out of service, or a later call may give its number to an added bin.
+- A negative number is refused with `:negative_retired_bin(number)`, and a pinned item in a retired
+  bin with `:pinned_in_retired_bin(item)`. Unpin the item to let it move.
+
+In Python it's `Present(placed=[(0, 3), (1, 3)], retired=[3])`.
 
 ## How long it takes
 `pack(problem, max_steps: 1_000_000)` limits the search, and 0 skips it. The default of 100 million
@@ -163,15 +193,18 @@ holds for `repack` too, with the bound and "minimal" being about the packings th
 
 **Proved,** for every call that returns:
 - A call with one of the mistakes above gets no answer, and the error names a mistake that it really
-  has. Of pins that can't be kept, it's only proved that the item named is pinned.
+  has. Of pins that the sizes or pairs rule out, it's only proved that the item named is pinned.
 - The moves are exactly the differences between the present bins and the answer, in item order.
 
 **Checked on every call,** in the same way as above:
 - The bins are in order of number, and no number is used twice.
 - Each pinned item ends in its present bin.
+- No bin in the answer is retired. From that, it's proved that each item in a retired bin is listed
+  as a move from that bin's number, unless it's unplaceable.
 - There are no more moves than the limit, unless they're only repairs, as described above.
 
-**Only tested,** mostly against a plain reading of the rules on drawn problems of up to 60 items:
+**Only tested,** mostly against a plain reading of the rules on drawn problems of up to 60 items,
+with and without retired bins:
 - Pins are only refused if they can't be kept, and the item that's named is at fault.
 - Which numbers the added bins take, that no move is needless, and that with no broken bin and no
   new item, nothing moves unless that saves a bin.
