@@ -156,14 +156,15 @@ that panics or never ends.
 
 ### `pack`
 **Proved,** for every call that returns:
-- A problem is refused exactly when it has one of the mistakes above, and the `ProblemError` names
-  one that it really has.
+- A problem is refused exactly when it has one of the mistakes under "Using it", and the
+  `ProblemError` names one that it really has.
 - Each item is listed exactly once, in a bin or as unplaceable. A bin's items and the unplaceable
   items are in ascending order.
 - A bin's spare room is exactly its capacity less its items.
 - An item is only called unplaceable if no bin that keeps the capacities and pairs could hold it.
   Its reason is true, and is the first in the order that NOTES.md gives.
-- No packing of the placeable items has fewer bins than the bound from their sizes.
+- No packing of the placeable items has fewer bins than the bound from their sizes. `lower_bound` is
+  the higher of that and a second bound, which is checked as described below.
 - A packing is only called minimal if it meets the lower bound, or a search for one bin fewer
   reported that there's no such packing. That the report is right is only tested.
 
@@ -171,7 +172,7 @@ that panics or never ends.
 bug in this package, and `pack` would panic:
 - Every item was given a place, and no bin is empty or over any capacity.
 - Items marked apart never share a bin, and items marked together are never split.
-- The other bound counts groups of which no two can share a bin. Whenever it's the higher of the
+- The second bound counts groups of which no two can share a bin. Whenever it's the higher of the
   two, those groups are checked. So no packing beats the `lower_bound` that's returned, and one with
   the verdict `:meets_bound` has the fewest bins possible.
 - The lower bound isn't more than the number of bins.
@@ -191,9 +192,13 @@ bug in this package, and `pack` would panic:
 What's proved or checked above about items, spare room, capacities, pairs, the bound and "minimal"
 holds for `repack` too, with the bound and "minimal" being about the packings that keep the pins.
 
+In an answer, an unplaceable item is in no bin, even if it has a present one. No move is listed for
+it, and its room may go to other items, so the capacities only hold once you've taken it out.
+
 **Proved,** for every call that returns:
-- A call with one of the mistakes above gets no answer, and the error names a mistake that it really
-  has. Of pins that the sizes or pairs rule out, it's only proved that the item named is pinned.
+- A call with one of the mistakes under "Repacking" gets no answer, and the error names a mistake
+  that it really has. But if the error says that the sizes or pairs rule out a pin, it's only proved
+  that the item named is pinned.
 - The moves are exactly the differences between the present bins and the answer, in item order.
 
 **Checked on every call,** in the same way as above:
@@ -201,7 +206,9 @@ holds for `repack` too, with the bound and "minimal" being about the packings th
 - Each pinned item ends in its present bin.
 - No bin in the answer is retired. From that, it's proved that each item in a retired bin is listed
   as a move from that bin's number, unless it's unplaceable.
-- There are no more moves than the limit, unless they're only repairs, as described above.
+- There are no more moves than the limit, unless they're only repairs, as described under
+  "Repacking". That doesn't mean that the limit is kept whenever it could be: the repairs may take
+  far more moves than it allows, even when other repairs would be within it.
 
 **Only tested,** mostly against a plain reading of the rules on drawn problems of up to 60 items,
 with and without retired bins:
@@ -212,7 +219,8 @@ with and without retired bins:
   the number of bins, the bound and the verdict are `pack`'s. `:held_by_limit` is only given when
   fewer bins would do.
 - How few the bins and moves are. On up to seven items, they match the best of every possible
-  answer. On larger problems, the proofs would allow one that only makes the repairs.
+  answer. On larger problems they may not, and a higher limit, or none, can give a worse answer. The
+  proofs would allow any number of needless bins in an answer that isn't called minimal.
 - A finished search missed nothing, the same call gives the same answer, and `repack` ends without a
   panic. Its time is tested on 100,000 items, and with many measures by slow/many_pins.stet, which
   is run by hand.
