@@ -60,3 +60,63 @@ All of it went through the Python build.
   million pairs. Calls took up to 8 seconds, or 25 with sizes drawn in all of 20 measures. With such
   sizes drawn up to the capacity, `pack` with 0 steps took 12 to 16 seconds beside other runs, where
   README.md says about 5.
+
+## 2027-01-06, of b117649 (a second look at the same code)
+One more bug. Nothing panicked, and I found no wrong "minimal". The bug and gaps above still stand.
+
+### Bug: under a limit, eight bins with one large item each stop `repack` from saving other bins
+A hundred machines have ten small jobs each. Half are out of cores, and half are out of memory. A
+few more machines are each filled by one job:
+```python
+from stet_fewest_bins import Present, Problem, repack
+
+for full, pinned in [(0, []), (7, []), (8, []), (8, [1000])]:
+    items = [[8, 2] if i // 10 % 2 else [2, 8] for i in range(1000)] + [[80, 80]] * full
+    placed = [(i, i // 10) for i in range(1000)] + [(1000 + j, 100 + j) for j in range(full)]
+    present = Present(placed=placed, pinned=pinned)
+    r = repack(Problem(capacity=[80, 80], items=items), present, max_moves=400)
+    print(full, pinned, len(r.bins), len(r.moves), r.verdict)
+```
+**The right answer** with eight full machines has at most 78 bins. README.md says that `repack` aims
+for the fewest bins that the limit allows. A full machine can take nothing, so it has no bearing on
+the other hundred, and with none or seven of them `repack` saves 30 bins in 400 moves. It also finds
+the 78 if one of the eight jobs is pinned, and that answer is just as valid without the pin.
+
+**What it did,** with eight and no pin: 108 bins, no moves at all, and `:held_by_limit`. The user
+keeps 30 needless machines, and the verdict blames a limit of which nothing was spent. NOTES.md
+doesn't promise the very fewest bins under a limit, but here the whole saving is lost.
+- The largest `max_steps` gives the same answer, in 2 seconds. So do limits of 14, 200 and 493,
+  though 14 moves can save a bin. A limit of 494, or none, gives the minimal 71.
+- With 1,000 machines of small jobs and a limit of 4,000, it saves 300 bins beside seven full
+  machines, and none beside eight or twenty.
+- The large jobs needn't fill their bins. Eight of [79, 10] or [72, 72] also give 108 bins, and
+  eight of [60, 60] give 106, where seven of any of those give 77.
+- It happens with drawn sizes too. I put 1,000 items in two measures into bins in turn, with those
+  that are larger in the same measure side by side, and set a limit of 300. In all 40 draws, the
+  eighth full bin cut the saving by about half or more: from 21–27 bins to 8–14.
+
+### More gaps for the owner to decide
+5. **Simple apart pairs can cost extra bins, even when room is no object.** The capacity is a
+   million, item i of 1,000 has size `1 + 37 * i % 100`, and each is apart from the next. Odd and
+   even items make two bins, but `pack` gives three and `:out_of_steps`, even with a hundred times
+   the steps (80 seconds). A drawn tree of pairs on 10,000 items got five bins where two would do.
+6. **From plain JavaScript, a misspelled optional field is ignored.** With `retire: [3]` for
+   `retired: [3]`, the ticket's case 1 gets no error, and item 4 is moved into bin 3. That's how
+   Stet's generated bindings behave, and it isn't this package's code.
+
+### What I tried
+- Other callers: README.md's three Stet examples from a new project by `stet add`, the demo,
+  JavaScript with odd numbers and 100,000 items, and Go with 32 calls at once, which all agreed.
+  The Rust and C libraries build, but I didn't call them.
+- `:search_finished` on problems too large for brute force. About 4,400 such answers on 18 to 60
+  items were solved again in another order, with sizes scaled and nudged, an idle measure, present
+  bins or pins. None was beaten, and no two answers that were called minimal differed in bins.
+- About 100,000 rounds of feeding an answer back in after sizes, pairs and retired bins changed,
+  with 0 to 300,000 steps. Added bins took the right numbers, shuffling or repeating `placed` and
+  `retired` changed nothing, and an unchanged problem got no moves that didn't save a bin.
+- About 1,300 drawn problems of 20 to 1,000 items, changing only the limit. With none, `repack` had
+  at most two bins more than `pack`. No limit was exceeded that another of those calls had kept.
+- Known packings that defeat largest-first, with up to 100,000 items, and up to 10,000 in a bin.
+- Time, on about 1,200 drawn calls of up to 100,000 items, with hubs, cliques and replicas as pairs,
+  and on hourly loads in 24 measures. The slowest took 12 seconds. But 1,000 items in 200 measures
+  took 15 to 20 seconds with nothing else running, where README.md says ten.
