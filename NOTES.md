@@ -1,12 +1,6 @@
 # Notes
 ## Open questions about the spec
-- **What if a pinned item is in a retired bin?** The ticket says that every item moves out, but a
-  pinned item never moves (rule 7). No answer could keep both rules, so the call is refused, naming
-  the item. The other choice is to let retiring override the pin.
-- **Do calls that "work as they're written today" include code that spells out a whole type?**
-  `Present` has a new field with a default, and `PresentError` has two new cases. Calls need no
-  change, but a pattern that lists every field or case needs the new ones, as does a Rust struct
-  literal. The other choice is a second function for retiring, with types of its own.
+None.
 
 ## Rules that must always hold
 These are about packing and repacking alike. For a repacking, "no packing" in 5 and 6 means none
