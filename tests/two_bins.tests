@@ -1,0 +1,26 @@
+// Small items whose apart pairs allow two bins.
+
+import fewest_bins { Problem, pack }
+
+fn small_items(count: Int, apart: [(Int, Int)]) -> Problem {
+  items = List.filled_by(count, item => List.filled(1, 1 + 37 * item % 100))
+  Problem { capacity: [1_000_000], items, apart }
+}
+
+test "a chain of apart pairs has its even items in one bin, and its odd ones in another" {
+  packing = pack(small_items(1000, List.filled_by(999, item => (item, item + 1))))
+  expect packing.bins.size == 2 and packing.is_minimal()
+  expect packing.bins.map(bin => bin.items).sorted()
+    == [0, 1].map(first => List.filled_by(500, at => first + 2 * at))
+}
+
+test "a tree of apart pairs takes two bins" {
+  packing = pack(small_items(10_000, List.filled_by(9999, at => (at + 1, at / 2))))
+  expect packing.bins.size == 2 and packing.is_minimal()
+}
+
+test "an odd ring of apart pairs takes three bins" {
+  set_time_limit(120s)
+  ring = small_items(1001, List.filled_by(1001, item => (item, (item + 1) % 1001)))
+  expect pack(ring).bins.size == 3
+}
