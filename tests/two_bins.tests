@@ -1,6 +1,7 @@
 // Small items whose apart pairs allow two bins.
 
-import fewest_bins { Problem, pack }
+import fewest_bins { Present, Problem, pack, repack }
+import random
 
 fn small_items(count: Int, apart: [(Int, Int)]) -> Problem {
   items = List.filled_by(count, item => List.filled(1, 1 + 37 * item % 100))
@@ -23,4 +24,27 @@ test "an odd ring of apart pairs takes three bins" {
   set_time_limit(120s)
   ring = small_items(1001, List.filled_by(1001, item => (item, (item + 1) % 1001)))
   expect pack(ring).bins.size == 3
+}
+
+test "items that would fit in one bin take two at most, if their pairs allow it" (seed: u32) {
+  var rng = random.new(seed)
+  sides = List.filled_by(2 + rng.below(300), _ => rng.below(2))
+  largest = [0, 1, 100][rng.below(3)]
+  items = sides.map(_ => List.filled_by(2, _ => rng.between(0, largest)))
+  capacity = List.filled_by(2, measure => items.sum(sizes => sizes[measure]))
+  var problem = Problem { capacity, items }
+  for _ in 0..rng.below(6 * items.size) {
+    (a, b) = (rng.below(items.size), rng.below(items.size))
+    if sides[a] != sides[b] {
+      problem.apart.push((a, b))
+    } else if rng.chance(0.05) {
+      problem.together.push((a, b))
+    }
+  }
+
+  expect pack(problem, max_steps: 10_000).bins.size <= 2
+
+  pinned = List.filled_by(4, _ => rng.below(items.size))
+  present = Present { placed: pinned.map(item => (item, sides[item])), pinned }
+  expect repack(problem, present, max_steps: 10_000).bins.size <= 2
 }
