@@ -3,6 +3,7 @@
 import ./catalog { Catalog, Load }
 import ./refill { Refill }
 import ./search { Search }
+import ./two_sides { pack_in_two }
 
 // Turns start short and double in length, so that even a small budget is shared.
 const first_turn_steps = 100
@@ -36,6 +37,9 @@ pub fn tighten(
   }
 
   if first.size <= lower_bound { return Best { loads: first } }
+  if max_steps > 0 and lower_bound == 2 and pack_in_two(catalog) is some(loads) {
+    return Best { loads }
+  }
 
   var search = Search(catalog, first.size - 1), refill = Refill(catalog, first)
   loop {
