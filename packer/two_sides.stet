@@ -47,7 +47,13 @@ fn linked_sides(catalog: Catalog, start: Int, edit is_reached: [Bool]) -> (Load,
 }
 
 // Adds each side to its bin. If that would break a capacity or a pair, it adds nothing to either.
-fn add_sides(catalog: Catalog, edit first: OpenBin, near: Load, edit second: OpenBin, far: Load) -> Bool {
+fn add_sides(
+  catalog: Catalog,
+  edit first: OpenBin,
+  near: Load,
+  edit second: OpenBin,
+  far: Load,
+) -> Bool {
   (first_size, second_size) = (first.load.size, second.load.size)
   if add_each(catalog, edit first, near) and add_each(catalog, edit second, far) { return true }
 
