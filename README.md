@@ -44,6 +44,10 @@ Sizes and capacities can be any Int from 0 up. `pack` fails with a `ProblemError
 measures, a number is negative, an item has the wrong number of sizes, a pair names an item that
 doesn't exist, or an item is marked apart from itself.
 
+If the sizes alone would fit in one bin, and the pairs allow two bins, as a chain or a tree of apart
+pairs does, then `pack` uses two at most, unless `max_steps` is 0. **Other patterns of pairs may
+cost extra bins,** such as those that need three, even when there's room to spare.
+
 For Python, `stet build --lib python -o dist/python` writes a wheel:
 ```python
 from stet_fewest_bins import Problem, pack
@@ -181,8 +185,10 @@ bug in this package, and `pack` would panic:
 - A search that finishes has missed nothing, so `:search_finished` means the fewest bins possible.
   That's compared with exact answers on up to 20 items, mostly with little room to spare. It's also
   tried on problems made from a known packing, with up to 12 bins, 81 items in a bin or 6 measures.
-- How good the packing and the bound are. The proofs would allow a poor packing or a bound of 0,
-  with the verdict `:out_of_steps`.
+- Items that would fit in one bin take two at most, if their pairs allow it. That's tried on drawn
+  pairs among up to 300 items, and on a tree of 10,000.
+- How good the packing and the bound are otherwise. The proofs would allow a poor packing or a bound
+  of 0, with the verdict `:out_of_steps`.
 - The search spends about `max_steps` before it gives up, and the same call gives the same answer.
 - Its time and memory, on drawn problems with up to 100,000 items or two million pairs. Most of the
   latter are in slow/many_pairs.stet, which is run by hand.
