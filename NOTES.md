@@ -21,6 +21,9 @@ that keeps my pins, however many moves it would take.
 9. The moves listed are exactly the differences between my present bins and the answer.
 10. No answer has an item in a retired bin.
 11. Every move out of a retired bin is listed, with that bin's number.
+12. If every broken bin is broken only because two sets of its items are apart, each from each, none
+    of which is pinned or tied to another item, and the smaller sets together are within my limit,
+    I get no more moves than my limit.
 
 ## Other rules
 - A group that's too large for a bin, or is also marked apart, is reported whole as unplaceable,

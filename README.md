@@ -97,6 +97,13 @@ but are made even if they exceed it.** Then every move is out of a broken bin, a
 items all left their bins would fit back in one of those, beside the groups that stayed there. The
 fewest moves aren't promised, but NOTES.md says which needless ones are ruled out.
 
+If a bin is broken only because two sets of its items are apart, each from each, and none of those
+is pinned or tied to another item, then its repair takes no more moves than the smaller set has
+items, even with 0 steps. So if every broken bin is like that, a limit that covers the smaller sets
+is kept. **The promise ends there.** If a bin is also over a capacity or has part of a split group,
+if its pairs have any other pattern, or if the sets have pins or ties, its repair may take far more
+moves than it needs, and exceed a limit that could have been kept.
+
 `repack` fails with a `ProblemError` as `pack` does. It fails with a `PresentError`, which names an
 item, for a negative bin number, two present bins for one item, a present bin or pin for an item
 that doesn't exist, a pin on a new item, or pins that can't be kept. That means a group pinned in
@@ -213,12 +220,13 @@ it, and its room may go to other items, so the capacities only hold once you've 
 - No bin in the answer is retired. From that, it's proved that each item in a retired bin is listed
   as a move from that bin's number, unless it's unplaceable.
 - There are no more moves than the limit, unless they're only repairs, as described under
-  "Repacking". That doesn't mean that the limit is kept whenever it could be: the repairs may take
-  far more moves than it allows, even when other repairs would be within it.
+  "Repacking". That doesn't mean that the limit is kept whenever it could be.
 
 **Only tested,** mostly against a plain reading of the rules on drawn problems of up to 60 items,
 with and without retired bins:
 - Pins are only refused if they can't be kept, and the item that's named is at fault.
+- A bin with two sets that are apart is repaired in no more moves than the smaller has items, and a
+  limit that covers those is kept. That's tried on drawn bins, and on 1,000 bins at once.
 - Which numbers the added bins take, that no move is needless, and that with no broken bin and no
   new item, nothing moves unless that saves a bin.
 - The bound is at least `pack`'s, and at least the number of bins with pins. With no present bins,

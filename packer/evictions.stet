@@ -13,6 +13,35 @@ import ./site { Site }
 const most_lifted = 8
 const most_recalled = 6
 
+// Fills each bin again, starting with the groups that are apart from the fewest of its items, and
+// keeps that if it saves moves. So of two sets that are apart, each from each, the larger stays,
+// which no change of a few groups would find. The layout has to have only groups that are at home.
+pub fn evict_most_opposed(site: Site, edit layout: Layout) {
+  kinds = site.catalog.kinds
+  for bin, natives in site.movable_groups_by_home() {
+    whole = natives.filter(group => site.origins[group].homes.size == 1)
+    away = whole.filter(group => layout.bin_of[group] is none)
+    if away.all(group => kinds[group].conflicts.is_empty()) { continue }
+
+    (home, moves) = (whole.filter(group => layout.bin_of[group] == bin), layout.moves)
+    for group in home { layout.lift(site, group) }
+
+    // The lightest comes first in a tie.
+    ranked = whole.map(group => {
+      (kinds[group].conflicts.sum(other => site.items_at_home(other, bin)), -group)
+    })
+
+    for group in ranked.sorted().map(rank => -rank.1) {
+      if layout.accepts(site, group, bin) { layout.put(site, group, bin) }
+    }
+
+    if layout.moves >= moves {
+      for group in away { layout.lift(site, group) }
+      for group in home { layout.put(site, group, bin) }
+    }
+  }
+}
+
 // Changes which groups are at home, in a layout that has no others, and never adds to its moves.
 // Returns the steps that it spent.
 pub fn evict_fewer(site: Site, edit layout: Layout, max_steps: Int) -> Int {

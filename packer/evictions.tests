@@ -13,7 +13,12 @@ test "one small item leaves, and not all that it's marked apart from" {
   count = each(3, 40)
   items = List.filled_by(count + 1, item => List.filled(1, min(item, 1)))
   apart = List.filled_by(count, item => (0, item + 1))
-  expect moves(Problem { capacity: [100], items, apart }) == (count, 1)
+  expect moves(Problem { capacity: [100], items, apart }) == (1, 1)
+}
+
+test "groups that have more rivals stay, if that takes fewer moves" {
+  // Item 0 has no rivals, but would leave no room for the others.
+  expect moves(Problem { ..tens([10, 1, 1, 1, 1]), apart: [(1, 2)] }) == (2, 2)
 }
 
 test "the item that's large in the measure that ran out leaves, though it's the lightest" {

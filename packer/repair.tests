@@ -35,3 +35,12 @@ test "a layout that has more than repairs is cut back to them, and another is le
   keep_only_repairs(site, edit layout)
   expect layout.bin_of == [0, 1, 1, 2]
 }
+
+test "a layout in which the larger of two sets left is cut back to moving the smaller" {
+  site = site_of(Problem { ..tens([3, 2, 1]), apart: [(0, 2), (1, 2)] }, in_bins([0, 0, 0]))
+  var layout = Layout(site)
+  added = layout.add_bin(site)
+  for group, bin in [added, added, 0] { layout.put(site, group, bin) }
+  keep_only_repairs(site, edit layout)
+  expect layout.bin_of == [0, 0, 1]
+}

@@ -120,9 +120,25 @@ fn crowded_bins() {
   check(run("crowded", ring, in_runs(item_count / 4)).bins.size == 3, "crowded bins are merged")
 }
 
+// Each of 1,000 bins has seven small items, which are apart from its other 30.
+fn rival_sets() {
+  items = List.filled_by(37_000, item => List.filled(1, if item % 37 < 7 { 1 } else { 2 }))
+  var problem = Problem { capacity: [100], items }
+  for first in 0..items.size by 37 {
+    for small in first..first + 7 {
+      for large in first + 7..first + 37 { problem.apart.push((small, large)) }
+    }
+  }
+
+  present = Present { placed: List.filled_by(items.size, item => (item, item / 37)) }
+  held = run("rival sets, held", problem, present, 7000)
+  check((held.bins.size, held.moves.size) == (1000, 7000), "only the smaller sets move")
+}
+
 fn main() {
   half_full_bins()
   retired_bins()
   mixed_jobs()
   crowded_bins()
+  rival_sets()
 }
