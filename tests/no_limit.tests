@@ -1,7 +1,8 @@
 // Leaving out the limit on moves mustn't make an answer worse.
 
-import fewest_bins { MoveLimit, Present, Problem, repack }
-import ../packer/samples { in_bins }
+import fewest_bins { MoveLimit, Present, PresentError, Problem, repack }
+import random
+import ../packer/samples { in_bins, random_present, random_problem }
 import ./repack_cases { summary }
 
 // Each bin is exactly filled by three items.
@@ -35,4 +36,36 @@ test "new items that fill two bins take two, and nothing moves" {
   (problem, present) = full_bins(count)
   expect summary(repack(problem, Present { placed: present.placed[6..] }))
     == (count, 0, count, true)
+}
+
+// A limit as large as the number of items is as good as none.
+fn expect_no_worse_than_held(problem: Problem, present: Present, max_steps: Int) {
+  held = repack(problem, present, 0, max_steps / 10) catch PresentError(_) { return }
+  free = repack(problem, present, none, max_steps)
+  expect (free.bins.size, free.moves.size) <= (held.bins.size, held.moves.size)
+  expect repack(problem, present, problem.items.size, max_steps) == free
+}
+
+test "no limit is never worse than a limit of 0 with a tenth of the steps" (seed: u32, steps: u16) {
+  set_time_limit(120s)
+  problem = random_problem(seed, 40)
+  expect_no_worse_than_held(problem, random_present(problem, seed, each(false, true)), steps)
+}
+
+test "nor when the bins were full, and some are retired or their items are new" (
+  seed: u32,
+  steps: u16,
+) {
+  set_time_limit(120s)
+  var rng = random.new(seed)
+  (problem, full) = full_bins(rng.between(6, 40))
+  (new, retired) = (rng.below(4), List.filled_by(rng.below(4), _ => rng.below(6)))
+  expect_no_worse_than_held(problem, Present { placed: full.placed[3 * new..], retired }, steps)
+}
+
+test "nor when the only present bin has nothing that's placeable" (seed: u32, steps: u16) {
+  set_time_limit(120s)
+  var problem = random_problem(seed, 40)
+  problem.items.push(problem.capacity.map(limit => limit + 1))
+  expect_no_worse_than_held(problem, Present { placed: [(problem.items.size - 1, 0)] }, steps)
 }
