@@ -24,6 +24,8 @@ that keeps my pins, however many moves it would take.
 12. If every broken bin is broken only because two sets of its items are apart, each from each, none
     of which is pinned or tied to another item, and the smaller sets together are within my limit,
     I get no more moves than my limit.
+13. When I have present bins, leaving out the limit never gives me more bins, or more moves for as
+    many bins, than a limit of 0 gives with a tenth of the steps.
 
 ## Other rules
 - A group that's too large for a bin, or is also marked apart, is reported whole as unplaceable,
@@ -48,6 +50,7 @@ that keeps my pins, however many moves it would take.
 ### Repacking
 - It aims for the fewest bins within the limit, and then for few moves. Repairs count as moves.
   When they alone exceed the limit, few moves come before few bins.
+- A limit that lets every item move gives the same answer as no limit.
 - An answer that the limit holds back has a verdict of its own, `:held_by_limit`.
 - Bins are listed by number, and moves by item. New and unplaceable items aren't moves.
 - A pin holds the item's whole group in the item's present bin.

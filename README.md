@@ -59,6 +59,8 @@ print([bin.items for bin in packing.bins], packing.is_minimal())
 ## Repacking
 `repack` starts from where the items are now. It aims for the fewest bins that the limit on moves
 allows, and then for few moves. So with no limit, it will move many items to save one bin.
+Leaving out the limit never gives more bins, or more moves for as many bins, than a limit of 0 gives
+with a tenth of the steps. A limit as large as the number of items is the same as none.
 
 ```stet
 import local/fewest_bins { Present, Problem, repack }
@@ -157,9 +159,10 @@ in five take about 15.
 `repack` takes the same `max_steps`, and about as long as `pack`: a second or so on a thousand
 items, and several on 100,000. With 0 steps it makes the repairs and places the new items, and takes
 the largest-first packing instead if that saves a bin within the limit. The work that isn't counted
-in the steps takes about twice as long as `pack`'s. With no limit, plain packing's search gets about
-half of the steps, so a hard problem may end with slightly more bins than `pack` finds.
-bench/repack.stet shows the bins and moves after several kinds of change.
+in the steps takes about twice as long as `pack`'s. With no limit, a tenth of the steps go on the
+answer for a limit of 0, and plain packing's search gets half of the rest, so a hard problem may end
+with slightly more bins than `pack` finds. bench/repack.stet shows the bins and moves after several
+kinds of change.
 
 ## What's proved, checked and tested
 The claims are at the top of `pack` and `repack`, in fewest_bins.stet. They say nothing about a call
@@ -232,9 +235,11 @@ with and without retired bins:
 - The bound is at least `pack`'s, and at least the number of bins with pins. With no present bins,
   the number of bins, the bound and the verdict are `pack`'s. `:held_by_limit` is only given when
   fewer bins would do.
+- Leaving out the limit does as well as a limit of 0 with a tenth of the steps.
 - How few the bins and moves are. On up to seven items, they match the best of every possible
-  answer. On larger problems they may not, and a higher limit, or none, can give a worse answer. The
-  proofs would allow any number of needless bins in an answer that isn't called minimal.
+  answer. On larger problems they may not, and apart from the rule above, a higher limit, or none,
+  can give a worse answer. The proofs would allow any number of needless bins in an answer that
+  isn't called minimal.
 - A finished search missed nothing, the same call gives the same answer, and `repack` ends without a
   panic. Its time is tested on 100,000 items, and with many measures by slow/many_pins.stet, which
   is run by hand.

@@ -24,8 +24,6 @@ pub data Plan {
   is_held_by_limit: Bool,
 }
 
-// Small changes to the present bins save moves, but only plain packing's search can rule out fewer
-// bins, and it's better at finding a very tight packing. So it goes first, with half of the steps.
 pub fn plan(site: Site, pinned: Pinned, max_moves: Int, max_steps: Int) -> Plan {
   claim if result.search_finished {
     any Search.run(finished, _, _) returned outcome {
@@ -33,27 +31,56 @@ pub fn plan(site: Site, pinned: Pinned, max_moves: Int, max_steps: Int) -> Plan 
     }
   }
 
-  (catalog, bound) = (pinned.catalog, pinned.lower_bound)
+  // If nothing can stay where it is, every packing takes the same moves.
   first = pinned.first_packing()
-  if site.numbers.is_empty() {
-    best = tighten(catalog, first, bound, max_steps)
+  if site.origins.all(origin => origin.homes.is_empty()) {
+    best = tighten(pinned.catalog, first, pinned.lower_bound, max_steps)
     return numbered(site, layout_of(site, pinned, best.loads), best)
   }
 
-  repaired = repair(site, max_steps / 4)
-  var layout = repaired.layout, steps_left = max_steps - repaired.steps
-  (floor, allowed) = (MoveFloor(site), max(max_moves, layout.moves))
+  // A limit that lets every item move starts from the very answer that a limit of 0 gets with a
+  // tenth of the steps, so it can't do worse than that.
+  is_unlimited = max_moves >= site.origins.sum(origin => origin.placed)
+  (limit, steps) = if is_unlimited { (0, max_steps / 10) } else { (max_moves, max_steps) }
 
-  // A packing from empty bins may move nearly every item, so the limit may bar it.
-  if allowed < site.origins.sum(origin => origin.placed) {
-    steps_left -= pack_around_stayers(site, edit layout, bound, steps_left / 3)
+  repaired = repair(site, steps / 4)
+  var layout = repaired.layout, steps_left = steps - repaired.steps
+  steps_left -= pack_around_stayers(site, edit layout, pinned.lower_bound, steps_left / 3)
+  var best = improve(site, pinned, edit layout, first, limit, steps_left)
+  if is_unlimited {
+    best = improve(site, pinned, edit layout, best.loads, max_moves, max_steps - steps)
   }
+
+  numbered(site, layout, best)
+}
+
+// Looks for fewer bins within the limit, and then for fewer moves. A layout that's within the limit
+// never gets worse. `known` is a packing at any cost in moves, and it returns one that's as tight.
+//
+// Small changes to the present bins save moves, but only plain packing's search can rule out fewer
+// bins, and it's better at finding a very tight packing. So it goes first, with half of the steps.
+fn improve(
+  site: Site,
+  pinned: Pinned,
+  edit layout: Layout,
+  known: List<Load>,
+  max_moves: Int,
+  max_steps: Int,
+) -> Best {
+  claim if result.search_finished {
+    any Search.run(finished, _, _) returned outcome {
+      outcome is :impossible and finished.bin_limit == result.loads.size - 1
+    }
+  }
+
+  (catalog, bound) = (pinned.catalog, pinned.lower_bound)
+  (floor, allowed) = (MoveFloor(site), max(max_moves, layout.moves))
 
   // The search ignores moves, so it only goes one bin further than the limit could.
   reachable = floor.bins_for(allowed)
-  start = if first.size < layout.bins_in_use { first } else { loads_of(site, pinned, layout) }
-  best = tighten(catalog, start, max(bound, reachable - 1), steps_left / 2)
-  steps_left -= best.steps
+  start = if known.size < layout.bins_in_use { known } else { loads_of(site, pinned, layout) }
+  best = tighten(catalog, start, max(bound, reachable - 1), max_steps / 2)
+  var steps_left = max_steps - best.steps
 
   goal = max(reachable, if best.search_finished { best.loads.size } else { bound })
   steps_left -= close_bins(site, edit layout, goal, allowed, steps_left - steps_left / 3)
@@ -75,7 +102,7 @@ pub fn plan(site: Site, pinned: Pinned, max_moves: Int, max_steps: Int) -> Plan 
 
   try_every_way(site, edit layout, goal, max_moves, steps_left)
   if layout.moves > max_moves { keep_only_repairs(site, edit layout) }
-  numbered(site, layout, best)
+  best
 }
 
 // Gives the added bins that are in use the lowest numbers that are neither present nor retired.
