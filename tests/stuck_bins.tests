@@ -1,21 +1,29 @@
 // Bins that can't be emptied mustn't cost the saving in the others.
 
 import fewest_bins { Present, Problem, repack }
+import random
 import ../packer/samples { in_bins }
 
-// Half of the small jobs' bins are out of one measure, and half are out of the other. So one can
-// only be emptied if its ten jobs displace some others. Each large job has a bin to itself.
-fn bins_beside(small_bins: Int, large_jobs: List<List<Int>>, max_moves: Int) -> Int {
+// Half of these bins are out of one measure, and half are out of the other. So one can only be
+// emptied if its ten jobs displace some others, which 14 moves are enough for.
+fn small_jobs(bins: Int) -> (Problem, Present) {
   var problem = Problem { capacity: [80, 80], items: [] }
-  for bin in 0..small_bins {
+  for bin in 0..bins {
     problem.items.grow_by(10, if bin % 2 == 0 { [2, 8] } else { [8, 2] })
   }
 
-  problem.items.extend(large_jobs)
-  bins = List.filled_by(10 * small_bins, item => item / 10)
-    + List.filled_by(large_jobs.size, at => small_bins + at)
+  (problem, in_bins(List.filled_by(10 * bins, item => item / 10)))
+}
 
-  repacking = repack(problem, in_bins(bins), max_moves)
+// Each large job has a bin to itself.
+fn bins_beside(small_bins: Int, large_jobs: List<List<Int>>, max_moves: Int) -> Int {
+  var (problem, present) = small_jobs(small_bins)
+  for at, sizes in large_jobs {
+    present.placed.push((problem.items.size, small_bins + at))
+    problem.items.push(sizes)
+  }
+
+  repacking = repack(problem, present, max_moves)
   expect repacking.moves.size <= max_moves
   repacking.bins.size
 }
@@ -35,4 +43,46 @@ test "nor do large jobs that leave some room" {
 test "twenty full bins don't stop a thousand from being merged" {
   set_time_limit(120s)
   expect bins_beside(1000, List<List<Int>>.filled(20, [80, 80]), 4000) <= 720
+}
+
+// Why a bin can't be emptied. Its first job leaves no room for another, or is apart from all that's
+// in other bins.
+type Obstacle = full | lopsided | pinned | apart_alone | apart_in_a_crowd
+
+fn jobs_with(obstacle: Obstacle, edit rng: random.Rng) -> List<List<Int>> {
+  match obstacle {
+    :full => [[80, 80]]
+    :lopsided | :pinned => [[rng.between(79, 80), rng.between(2, 80)]]
+    :apart_alone => [[rng.between(1, 8), rng.between(1, 8)]]
+    :apart_in_a_crowd => List<List<Int>>.filled(10, [2, 7])
+  }
+}
+
+test "every 14 moves save a bin, however many others can't be emptied" (seed: u32) {
+  set_time_limit(120s)
+  var rng = random.new(seed)
+  var (problem, present) = small_jobs(20)
+  var bins = 20, loners = List<(Int, Int)>()
+  for obstacle in Obstacle.all {
+    is_apart = obstacle is :apart_alone | :apart_in_a_crowd
+    for _ in 0..[0, 0, 1, 8, if is_apart { 12 } else { 300 }][rng.below(5)] {
+      if is_apart { loners.push((problem.items.size, bins)) }
+      if obstacle is :pinned { present.pinned.push(problem.items.size) }
+      for sizes in jobs_with(obstacle, edit rng) {
+        present.placed.push((problem.items.size, bins))
+        problem.items.push(sizes)
+      }
+
+      bins += 1
+    }
+  }
+
+  for (loner, home) in loners {
+    for (item, bin) in present.placed {
+      if bin != home { problem.apart.push((loner, item)) }
+    }
+  }
+
+  saving = rng.between(1, 3)
+  expect repack(problem, present, 14 * saving, max_steps: 10_000_000).bins.size <= bins - saving
 }
