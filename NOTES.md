@@ -50,6 +50,9 @@ that keeps my pins, however many moves it would take.
 ### Repacking
 - It aims for the fewest bins within the limit, and then for few moves. Repairs count as moves.
   When they alone exceed the limit, few moves come before few bins.
+- Bins that can't be emptied don't stop others from being saved. They're told apart from the rest by
+  how many groups they have, their largest group and their apart pairs, so eight or more that are
+  like the rest in all three, and look easier to empty, still may.
 - A limit that lets every item move gives the same answer as no limit.
 - An answer that the limit holds back has a verdict of its own, `:held_by_limit`.
 - Bins are listed by number, and moves by item. New and unplaceable items aren't moves.

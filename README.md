@@ -236,6 +236,8 @@ with and without retired bins:
   the number of bins, the bound and the verdict are `pack`'s. `:held_by_limit` is only given when
   fewer bins would do.
 - Leaving out the limit does as well as a limit of 0 with a tenth of the steps.
+- Bins that can't be emptied don't cost the saving in the others. That's tried with large jobs, pins
+  and apart pairs as the cause, and with up to 99,000 such bins. They do use up some of the steps.
 - How few the bins and moves are. On up to seven items, they match the best of every possible
   answer. On larger problems they may not, and apart from the rule above, a higher limit, or none,
   can give a worse answer. The proofs would allow any number of needless bins in an answer that

@@ -2,13 +2,13 @@
 
 import random
 import ./layout { Layout }
+import ./patience { Patience, Shape }
 import ./refill { base_value }
 import ./settle { settle }
 import ./shuffle { Shuffle, mean_value }
 import ./site { Site }
 
 // These were chosen by running bench/repack.stet. They only affect how good an answer is found.
-const failures_per_sweep = 8
 const first_visits_to_close = 16
 const most_visits_per_group = 100
 const visits_to_trim = 24
@@ -29,20 +29,30 @@ pub fn close_bins(
   if layout.bins_in_use <= goal or max_steps <= 0 { return 0 }
 
   // The first sweep tries every bin, but displaces nothing. Later ones try harder on a few.
-  var shuffle = Shuffle(site, layout), visits = 0, own_steps = 0
+  var shuffle = Shuffle(site, layout), patience = Patience(), visits = 0, own_steps = 0
   while shuffle.layout.bins_in_use > goal and own_steps + shuffle.steps() < max_steps {
     own_steps += sweep_steps(site, layout)
-    var failures = 0, is_stuck = true
-    for bin in easiest_first(site, shuffle.layout, is_room_tight: visits > 0) {
+    patience.start_sweep()
+    bins = easiest_first(site, shuffle.layout, is_room_tight: visits > 0)
+    is_held = bins.any(bin => not limit_allows_closing(site, shuffle.layout, bin, max_moves))
+    var is_stuck = true
+    for bin in bins {
       steps_left = max_steps - own_steps - shuffle.steps()
       if shuffle.layout.bins_in_use <= goal or steps_left <= 0 { break }
-      if visits > 0 and failures == failures_per_sweep { break }
       if shuffle.layout.loads[bin].is_empty() { continue }
-      if moves_to_close(site, shuffle.layout, bin) > max_moves - shuffle.layout.moves { continue }
+      if not limit_allows_closing(site, shuffle.layout, bin, max_moves) { continue }
 
-      is_stuck = false
+      shape = Shape(site, shuffle.layout, bin)
+      if not patience.allows(shape) { continue }
+
+      // If the limit only leaves overrated bins, the steps are better spent on taking moves back.
+      if not (is_held and patience.is_overrated(shape)) { is_stuck = false }
       shuffle.close(site, bin)
-      failures = if shuffle.finish(site, max_moves, visits, steps_left) { 0 } else { failures + 1 }
+      if shuffle.finish(site, max_moves, visits, steps_left) {
+        patience.note_success(shape)
+      } else if visits > 0 {
+        patience.note_failure(shape)
+      }
     }
 
     if is_stuck or visits > most_visits_per_group * site.origins.size { break }
@@ -66,7 +76,7 @@ pub fn trim_moves(site: Site, edit layout: Layout, goal: Int, max_steps: Int) ->
       and shuffle.layout.moves > goal {
     own_steps += sweep_steps(site, layout)
     fruitless += 1
-    closable = easiest_first(site, shuffle.layout, is_room_tight: true)
+    closable = closing_candidates(site, shuffle.layout)
     for bin, groups in natives {
       (moves, steps_left) = (shuffle.layout.moves, max_steps - own_steps - shuffle.steps())
       if moves <= goal or steps_left <= 0 { break }
@@ -74,7 +84,7 @@ pub fn trim_moves(site: Site, edit layout: Layout, goal: Int, max_steps: Int) ->
       away = groups.filter(group => shuffle.layout.gains_by_going(site, group, bin))
       if away.is_empty() { continue }
       if shuffle.layout.loads[bin].is_empty() {
-        other = rng.choice(closable.first_items(closing_choices)) else continue
+        other = rng.choice(closable) else continue
         if shuffle.layout.loads[other].is_empty() { continue }
         for group in away { shuffle.lift(site, group) }
         shuffle.close(site, other)
@@ -106,6 +116,21 @@ fn sweep_steps(site: Site, layout: Layout) -> Int {
   2 * site.origins.sum(origin => 1 + origin.homes.size) + 10 * layout.loads.size
 }
 
+// Returns a few of the bins that look easiest to close. Those may be impossible, so it adds the
+// easiest of each other shape.
+fn closing_candidates(site: Site, layout: Layout) -> List<Int> {
+  var bins = List<Int>(), shapes = List<Shape>()
+  for bin in easiest_first(site, layout, is_room_tight: true) {
+    shape = Shape(site, layout, bin)
+    if bins.size < closing_choices or not shapes.any(other => other.resembles(shape)) {
+      bins.push(bin)
+      shapes.push(shape)
+    }
+  }
+
+  bins
+}
+
 // Lists the bins that are in use and have no pins, with those that take the fewest moves to close
 // first. When room is tight, a heavy load counts too, since it has to displace other groups.
 fn easiest_first(site: Site, layout: Layout, is_room_tight: Bool) -> List<Int> {
@@ -118,6 +143,10 @@ fn easiest_first(site: Site, layout: Layout, is_room_tight: Bool) -> List<Int> {
   }
 
   bins.sorted().map(((_, bin)) => bin)
+}
+
+fn limit_allows_closing(site: Site, layout: Layout, bin: Int, max_moves: Int) -> Bool {
+  moves_to_close(site, layout, bin) <= max_moves - layout.moves
 }
 
 // A split group might go to another of its homes, so it isn't counted.

@@ -16,6 +16,7 @@ const most_lifted = 6
 const most_from_pool = 6
 const draws_to_visit = 4
 const revisit_chance = 0.2  // Of visiting a bin that the change has touched, and may have a gap in.
+const peer_chance = 0.75    // Of passing over a bin that has none of a pooled group's peers.
 const most_raises = 256     // In one change. So a longer try looks further before each raise.
 const growth = 0.1          // The largest raise, as a share of a group's base value.
 const home_share = 0.05     // What an item at home adds, as a share of the mean base value.
@@ -163,7 +164,29 @@ fn Shuffle.bin_to_visit(edit self, site: Site) -> Int? {
   if @rng.chance(revisit_chance) and @open.bins.has(recent) { return recent }
 
   drawn = List.filled_by(draws_to_visit, _ => @open.bins.key_at(@rng.below(@open.bins.size)))
-  drawn.max_by(bin => weight_of(@layout.spare[bin], site.catalog.capacity))
+  bin = try @roomiest(site, drawn)
+
+  // Most bins may have nothing that the pool could change places with. Drawing groups finds the
+  // ones that do, however few they are.
+  (first, end) = peers_of(site, @pool[@rng.below(@pool.size)])
+  if @layout.loads[bin].any(group => first <= group < end) or not @rng.chance(peer_chance) {
+    return bin
+  }
+
+  peers = List.filled_by(draws_to_visit, _ => first + @rng.below(end - first))
+  @roomiest(site, peers.filter_map(peer => @layout.bin_of[peer])) else bin
+}
+
+fn Shuffle.roomiest(self, site: Site, bins: [Int]) -> Int? {
+  bins.max_by(bin => weight_of(@layout.spare[bin], site.catalog.capacity))
+}
+
+// Returns the start and end of the run of groups that are from twice to half as large as this one.
+fn peers_of(site: Site, group: Int) -> (Int, Int) {
+  kinds = site.catalog.kinds
+  value = base_value(kinds[group])
+  first = kinds.partition_point(kind => base_value(kind) > 2.0 * value)
+  (first, kinds.partition_point(kind => base_value(kind) >= value / 2.0))
 }
 
 // Offers the bin some of its own groups and some of the pool's. Returns the most valuable choice,
@@ -172,6 +195,12 @@ fn Shuffle.better_load(edit self, site: Site, bin: Int, max_moves: Int) -> Choic
   drawn = draw(edit @pool, most_from_pool, edit @rng)
   @pool.extend(drawn)
 
+  // A group with a conflict for every other bin may have nowhere to go. So it isn't displaced by
+  // groups that have far fewer.
+  kinds = site.catalog.kinds
+  drawn_conflicts = drawn.map(group => kinds[group].conflicts.size).max() else 0
+  most_conflicts = max(@open.bins.size - 2, 2 * drawn_conflicts)
+
   // `moves` is what there would be if the bin took all that's drawn, and nothing that's lifted.
   var kept = copy @layout.loads[bin], lifted = List<Int>()
   var moves = @layout.moves - drawn.sum(group => site.items_at_home(group, bin))
@@ -179,7 +208,9 @@ fn Shuffle.better_load(edit self, site: Site, bin: Int, max_moves: Int) -> Choic
     if lifted.size == most_lifted { break }
     kept.swap(at, @rng.below(at + 1))
     more = site.items_at_home(kept[at], bin)
-    if site.origins[kept[at]].pin is none and moves + more <= max_moves {
+    may_leave =
+      site.origins[kept[at]].pin is none and kinds[kept[at]].conflicts.size <= most_conflicts
+    if may_leave and moves + more <= max_moves {
       moves += more
       lifted.push(kept.swap_remove(at))
     }
@@ -188,7 +219,7 @@ fn Shuffle.better_load(edit self, site: Site, bin: Int, max_moves: Int) -> Choic
   offered = lifted + drawn
   @own_steps += steps_per_choice + kept.size + offered.size
   for group in offered {
-    @values[group] = base_value(site.catalog.kinds[group])
+    @values[group] = base_value(kinds[group])
       + @raises[@first_alike[group]]
       + @home_value * F64(site.items_at_home(group, bin))
   }

@@ -135,10 +135,25 @@ fn rival_sets() {
   check((held.bins.size, held.moves.size) == (1000, 7000), "only the smaller sets move")
 }
 
+// This is the first case of tests/stuck_bins.tests, with 99,000 full bins. It needs the default
+// steps.
+fn stuck_bins() {
+  var problem = Problem { capacity: [80, 80], items: [] }
+  for bin in 0..100 {
+    problem.items.grow_by(10, if bin % 2 == 0 { [2, 8] } else { [8, 2] })
+  }
+
+  problem.items.grow_to(item_count, [80, 80])
+  placed = List.filled_by(item_count, item => (item, if item < 1000 { item / 10 } else { item }))
+  result = tasks.isolated(limits: time_limit, () => repack(problem, Present { placed }, 400))
+  check(result.bins.size <= 99_070, "full bins don't cost the saving in the others")
+}
+
 fn main() {
   half_full_bins()
   retired_bins()
   mixed_jobs()
   crowded_bins()
   rival_sets()
+  stuck_bins()
 }
