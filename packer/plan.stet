@@ -91,10 +91,11 @@ fn improve(
     if fresh.moves <= max(max_moves, layout.moves) { layout = fresh }
   }
 
-  // The moves that are taken back may pay for closing another bin.
+  // The moves that are taken back may pay for closing another bin, so some steps are kept for that.
   loop {
     (bins, moves) = (layout.bins_in_use, layout.moves)
-    steps_left -= trim_moves(site, edit layout, floor.moves_for(bins), steps_left)
+    kept = if bins > best.loads.size and moves <= max_moves { steps_left / 3 } else { 0 }
+    steps_left -= trim_moves(site, edit layout, floor.moves_for(bins), steps_left - kept)
     if layout.moves == moves { break }
     steps_left -= close_bins(site, edit layout, goal, max(max_moves, layout.moves), steps_left / 2)
     if layout.bins_in_use == bins { break }

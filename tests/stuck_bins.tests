@@ -45,6 +45,14 @@ test "twenty full bins don't stop a thousand from being merged" {
   expect bins_beside(1000, List<List<Int>>.filled(20, [80, 80]), 4000) <= 720
 }
 
+test "moves that are taken back from bins that are hard to empty are spent on the others" {
+  set_time_limit(120s)
+  var (problem, present) = small_jobs(100)
+  for at in 0..600 { present.placed.push((1000 + at, 100 + at / 3)) }
+  problem.items.grow_by(600, [26, 26])
+  expect repack(problem, present, max_moves: 400).bins.size <= 272
+}
+
 // Why a bin can't be emptied. Its first job leaves no room for another, or is apart from all that's
 // in other bins.
 type Obstacle = full | lopsided | pinned | apart_alone | apart_in_a_crowd
