@@ -63,7 +63,7 @@ fn improve(
   site: Site,
   pinned: Pinned,
   edit layout: Layout,
-  known: List<Load>,
+  take known: List<Load>,
   max_moves: Int,
   max_steps: Int,
 ) -> Best {
