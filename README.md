@@ -145,24 +145,38 @@ move 1 from 3 to 9
 In Python it's `Present(placed=[(0, 3), (1, 3)], retired=[3])`.
 
 ## How long it takes
-`pack(problem, max_steps: 1_000_000)` limits the search, and 0 skips it. The default of 100 million
-steps takes about a second on a thousand items, several on 100,000 or with dozens of measures, and
-ten with 200 measures. It stops sooner once the packing is known to be minimal, which for 60 items
-is usually within milliseconds. On the generated problems in bench/, 1,000 items end within about 3%
-of the bound. The search's memory levels off, at about 100 MB more than the first packing needs.
+`pack(problem, max_steps: 1_000_000)` limits the search, and 0 skips it. The default is 100 million
+steps, and a step takes longer with more measures. It stops sooner once the packing is known to be
+minimal, which for 60 items is usually within milliseconds. On the generated problems in bench/,
+1,000 items end within about 3% of the bound. The search's memory levels off, at about 100 MB more
+than the first packing needs.
 
-The first packing and the bound aren't counted in the steps. They take up to about 2 seconds for
-100,000 items in five measures, or for two million pairs. With many measures that all run short,
-they grow faster than the items do: 100,000 items in 20 measures take about 5 seconds, and a million
-in five take about 15.
+These times are for capacities of 1,000, and sizes drawn from 1 up to a largest size, which was
+varied from 100 to 1,000. They were measured on one machine, whose own speed varied about twofold.
 
-`repack` takes the same `max_steps`, and about as long as `pack`: a second or so on a thousand
-items, and several on 100,000. With 0 steps it makes the repairs and places the new items, and takes
-the largest-first packing instead if that saves a bin within the limit. The work that isn't counted
-in the steps takes about twice as long as `pack`'s. With no limit, a tenth of the steps go on the
-answer for a limit of 0, and plain packing's search gets half of the rest, so a hard problem may end
-with slightly more bins than `pack` finds. bench/repack.stet shows the bins and moves after several
-kinds of change.
+| Items | Measures | Seconds with 0 steps | Seconds with the default steps |
+|-|-|-|-|
+| 1,000 | up to 5 | under 1 | up to 3 |
+| 1,000 | 20 | under 1 | up to 7 |
+| 1,000 | 50 | under 1 | up to 15 |
+| 1,000 | 200 | under 1 | up to 50, and 20 to 50 with sizes up to 500 |
+| 10,000 | 200 | 1 to 80 | not measured |
+| 100,000 | 2 | up to 1 | 2 to 9 |
+| 100,000 | 5 | 1 to 3 | 10 to 20 |
+| 100,000 | 20 | 3 to 90, and 10 to 25 with sizes up to 1,000 | 10 to 100 |
+| 1,000,000 | 5 | 15 to 35 | not measured |
+
+The first packing and the bound aren't counted in the steps, so **`max_steps` can't limit the time
+that they take.** With many measures, that grows much faster than the items do. It's worst when
+most items can only just share a bin with another, as with sizes up to 750 in 20 measures, or up to
+600 in 200. Two million pairs take about 2 seconds.
+
+`repack` takes the same `max_steps`, and about as long as `pack`. With 0 steps it makes the repairs
+and places the new items, and takes the largest-first packing instead if that saves a bin within the
+limit. The work that isn't counted in the steps takes up to about twice as long as `pack`'s. With no
+limit, a tenth of the steps go on the answer for a limit of 0, and plain packing's search gets half
+of the rest, so a hard problem may end with slightly more bins than `pack` finds. bench/repack.stet
+shows the bins and moves after several kinds of change.
 
 ## What's proved, checked and tested
 The claims are at the top of `pack` and `repack`, in fewest_bins.stet. They say nothing about a call
