@@ -159,11 +159,11 @@ varied from 100 to 1,000. They were measured on one machine, whose own speed var
 | 1,000 | up to 5 | under 1 | up to 3 |
 | 1,000 | 20 | under 1 | up to 7 |
 | 1,000 | 50 | under 1 | up to 15 |
-| 1,000 | 200 | under 1 | up to 50, and 20 to 50 with sizes up to 500 |
+| 1,000 | 200 | under 1 | up to 50, and 20 to 50 if the largest size is 500 |
 | 10,000 | 200 | 1 to 80 | not measured |
 | 100,000 | 2 | up to 1 | 2 to 9 |
 | 100,000 | 5 | 1 to 3 | 10 to 20 |
-| 100,000 | 20 | 3 to 90, and 10 to 25 with sizes up to 1,000 | 10 to 100 |
+| 100,000 | 20 | 3 to 90, and 10 to 25 if the largest size is 1,000 | 10 to 100 |
 | 1,000,000 | 5 | 15 to 35 | not measured |
 
 The first packing and the bound aren't counted in the steps, so **`max_steps` can't limit the time
