@@ -2,23 +2,23 @@
 
 pub module
 
-import ./packer/catalog { Catalog, Load }
-import ./packer/clique_bound { find_clique }
-import ./packer/groups { Grouping, group_items }
-import ./packer/largest_first { pack_largest_first }
-import ./packer/lower_bound { lower_bound }
-import ./packer/packing as packings { Place, assemble, fits_nowhere, is_packing }
-import ./packer/pinned { Pinned }
-import ./packer/plan { plan }
-import ./packer/present as presents
-import ./packer/problem as problems
-import ./packer/reasons { is_first_reason }
-import ./packer/repacking as repackings {
+import ./packer/check/packing as packings { Place, assemble, fits_nowhere, is_packing }
+import ./packer/check/repacking as repackings {
   Proposal, assemble_repacking, is_pinned_packing, retired_items_are_listed,
 }
-import ./packer/search { Search }
-import ./packer/site { Site }
-import ./packer/tighten { tighten }
+import ./packer/common/catalog { Catalog, Load }
+import ./packer/common/groups { Grouping, group_items }
+import ./packer/common/present as presents
+import ./packer/common/problem as problems
+import ./packer/pack/clique_bound { find_clique }
+import ./packer/pack/largest_first { pack_largest_first }
+import ./packer/pack/lower_bound { lower_bound }
+import ./packer/pack/search { Search }
+import ./packer/pack/tighten { tighten }
+import ./packer/repack/pinned { Pinned }
+import ./packer/repack/plan { plan }
+import ./packer/repack/site { Site }
+import ./packer/rules/reasons { is_first_reason }
 
 pub type Problem = problems.Problem
 pub type ProblemError = problems.ProblemError

@@ -1,13 +1,13 @@
 // Helpers that the tests share.
 
 import random
-import ./catalog { Catalog }
-import ./groups { group_items }
-import ./open_bin { fits }
-import ./pinned { Pinned }
-import ./present { Present }
-import ./problem { Problem }
-import ./site { Site }
+import ./common/catalog { Catalog }
+import ./common/groups { group_items }
+import ./common/open_bin { fits }
+import ./common/present { Present }
+import ./common/problem { Problem }
+import ./repack/pinned { Pinned }
+import ./repack/site { Site }
 
 pub fn catalog_of(problem: Problem) -> Catalog {
   Catalog(problem.capacity, group_items(problem).groups)

@@ -2,10 +2,10 @@
 
 import fewest_bins { Problem, pack }
 import random
-import ../packer/largest_first { pack_largest_first }
+import ../packer/pack/largest_first { pack_largest_first }
+import ../packer/pack/search { Outcome, Search }
+import ../packer/pack/tighten { tighten }
 import ../packer/samples { catalog_of, random_problem }
-import ../packer/search { Outcome, Search }
-import ../packer/tighten { tighten }
 import ./model { expect_valid, fewest_by_sets, fewest_possible }
 
 // About three items fill a bin, and the bins are barely large enough for the total.

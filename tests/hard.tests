@@ -2,10 +2,10 @@
 
 import fewest_bins { Problem, pack }
 import random
-import ../packer/largest_first { pack_largest_first }
+import ../packer/pack/largest_first { pack_largest_first }
+import ../packer/pack/search { Search }
+import ../packer/pack/tighten { tighten }
 import ../packer/samples { catalog_of, random_problem }
-import ../packer/search { Search }
-import ../packer/tighten { tighten }
 import ./model { expect_valid, fewest_possible }
 
 // Cuts full bins into pieces, so the fewest bins is known at sizes that the model can't reach.

@@ -3,8 +3,8 @@
 
 import fewest_bins { Problem, default_max_steps, pack }
 import random
+import ../packer/pack/search { Outcome, Search }
 import ../packer/samples { catalog_of }
-import ../packer/search { Outcome, Search }
 import ./model { expect_valid }
 
 // A bin has `runs` runs of up to `copies` equal items, of sizes up to `size`, and one more item

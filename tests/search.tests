@@ -1,6 +1,6 @@
 import fewest_bins { Problem }
+import ../packer/pack/search { Outcome, Search }
 import ../packer/samples { catalog_of, random_problem }
-import ../packer/search { Outcome, Search }
 import ./model { fewest_possible }
 
 // Tiny batches and turns make the search pause and resume everywhere that it can.
