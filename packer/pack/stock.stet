@@ -2,7 +2,7 @@
 
 import ../common/catalog { Catalog, weight_of }
 import ../common/min_tree { MinTree, vacant }
-import ../common/open_bin { OpenBin, fits }
+import ../common/open_bin { OpenBin }
 
 pub type Stock {
   // How many groups of each kind are left.
@@ -61,25 +61,12 @@ pub fn Stock.first_fit_in(
     if start == @counts.size { return none }
   }
 
-  var node = @smallest.first_leaf + start
-  loop {
-    @steps += 1
-    if fits(@smallest.row(node), room) {
-      if node < @smallest.first_leaf {
-        node *= 2
-        continue
-      }
+  // The spare leaves after the last kind pass for kinds if the room is the largest Int.
+  found = try @smallest.first_within(@smallest.first_leaf + start, room, edit @steps, kind => {
+    kind >= @counts.size or (@counts[kind] > bin.held[kind] and not bin.conflicts_with(kind))
+  })
 
-      kind = node - @smallest.first_leaf
-      if kind >= @counts.size { return none }
-      if @counts[kind] > bin.held[kind] and not bin.conflicts_with(kind) { return kind }
-    }
-
-    // Go on to the subtree that starts just after this one.
-    while node % 2 == 1 { node /= 2 }
-    if node == 0 { return none }
-    node += 1
-  }
+  if found < @counts.size { found } else { none }
 }
 
 // Adds the largest group that the bin accepts, starting at kind `from`, until there are no more.

@@ -1,8 +1,7 @@
 // The bins that may take more groups, with an index that finds the first that accepts one.
 
 import ../common/catalog { weight_of }
-import ../common/min_tree { MinTree }
-import ../common/open_bin { fits }
+import ../common/min_tree { MinTree, root }
 import ./layout { Layout }
 import ./site { Site }
 
@@ -48,23 +47,13 @@ pub fn RoomIndex.remove(edit self, bin: Int) {
 pub fn RoomIndex.first_fit(edit self, site: Site, layout: Layout, group: Int) -> Int? {
   kind = site.catalog.kinds[group]
   negated = kind.sizes.map(size => -size)
-  var node = 1
-  loop {
-    @steps += 1
-    if fits(@tree.row(node), negated) {
-      if node < @tree.first_leaf {
-        node *= 2
-        continue
-      }
+  var conflict_steps = 0
+  found = @tree.first_within(root, negated, edit @steps, leaf => {
+    bin = @bin_at[leaf]
+    conflict_steps += min(kind.conflicts.size, layout.loads[bin].size)
+    layout.accepts(site, group, bin)
+  })
 
-      bin = @bin_at[node - @tree.first_leaf]
-      @steps += min(kind.conflicts.size, layout.loads[bin].size)
-      if layout.accepts(site, group, bin) { return bin }
-    }
-
-    // Go on to the subtree that starts just after this one.
-    while node % 2 == 1 { node /= 2 }
-    if node == 0 { return none }
-    node += 1
-  }
+  @steps += conflict_steps
+  found.map(leaf => @bin_at[leaf])
 }
