@@ -70,6 +70,12 @@ pub fn weight_of(sizes: [Int], capacity: [Int]) -> F64 {
   weight
 }
 
+// What a group is worth to a bin that chooses among several. Even one of no size has to be worth a
+// place.
+pub fn base_value(kind: Kind) -> F64 { kind.weight + 0.01 }
+
+pub fn Catalog.mean_value(self) -> F64 { @kinds.sum(base_value) / F64(@kinds.size) }
+
 // Groups are interchangeable if they have the same sizes and conflict with the same other groups.
 // They may all conflict with each other too, as a service's replicas do.
 fn interchangeable_sets(groups: [Group]) -> List<List<Int>> {

@@ -5,7 +5,8 @@
 // it displaces others that are easier to place. Once the pool is empty, there's one bin less.
 
 import random
-import ../common/catalog { Catalog, Kind, Load }
+import ../common/catalog { Catalog, Load, base_value }
+import ../common/draw { draw }
 import ../common/knapsack { Knapsack }
 
 // These were chosen by running bench/. They only affect how soon a packing is found.
@@ -13,8 +14,8 @@ const most_lifted = 6
 const most_from_pool = 6
 const draws_to_empty = 64
 const draws_to_visit = 4
-const patience = 50  // The visits between raises of the pool's values.
-const growth = 0.1   // The largest raise, as a share of a kind's base value.
+const visits_per_raise = 50  // Of the pool's values.
+const growth = 0.1           // The largest raise, as a share of a kind's base value.
 
 pub type Refill {
   loads: List<Load>,
@@ -69,7 +70,7 @@ pub fn Refill.run(edit self, catalog: Catalog, goal: Int, steps: Int) {
     if @pool.is_empty() { @originals.clear() }
 
     @visits += 1
-    if @visits % min(@loads.size, patience) == 0 { @raise_pool_values(catalog) }
+    if @visits % min(@loads.size, visits_per_raise) == 0 { @raise_pool_values(catalog) }
   }
 }
 
@@ -79,9 +80,6 @@ fn Refill.raise_pool_values(edit self, catalog: Catalog) {
     @values[kind] += growth * @rng.float() * base_value(catalog.kinds[kind])
   }
 }
-
-// Even a group of no size has to be worth a place.
-pub fn base_value(kind: Kind) -> F64 { kind.weight + 0.01 }
 
 // Draws some bins at random, and returns the number of the lightest.
 fn Refill.lightest_of(edit self, catalog: Catalog, draws: Int) -> Int {
@@ -112,10 +110,4 @@ fn Refill.visit(edit self, catalog: Catalog, number: Int) {
   load.extend(choice.taken)
   _ = @originals.get_or_insert(number, replace(edit @loads[number], load))
   @pool.extend(choice.left)
-}
-
-// Removes and returns this many groups at random, or all of them if there aren't more.
-pub fn draw(edit groups: List<Int>, count: Int, edit rng: random.Rng) -> List<Int> {
-  if groups.size <= count { return groups.take() }
-  List.filled_by(count, _ => groups.swap_remove(rng.below(groups.size)))
 }

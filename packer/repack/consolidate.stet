@@ -1,11 +1,11 @@
 // Improves a layout by small changes, which either close a bin or take moves back.
 
 import random
-import ../pack/refill { base_value }
+import ../common/catalog { base_value }
 import ./layout { Layout }
 import ./patience { Patience, Shape }
 import ./settle { settle }
-import ./shuffle { Shuffle, mean_value }
+import ./shuffle { Shuffle }
 import ./site { Site }
 
 // These were chosen by running bench/repack.stet. They only affect how good an answer is found.
@@ -134,7 +134,7 @@ fn closing_candidates(site: Site, layout: Layout) -> List<Int> {
 // Lists the bins that are in use and have no pins, with those that take the fewest moves to close
 // first. When room is tight, a heavy load counts too, since it has to displace other groups.
 fn easiest_first(site: Site, layout: Layout, is_room_tight: Bool) -> List<Int> {
-  moves_per_value = (if is_room_tight { 1.0 } else { 0.001 }) / mean_value(site)
+  moves_per_value = (if is_room_tight { 1.0 } else { 0.001 }) / site.catalog.mean_value()
   var bins = List<(F64, Int)>()
   for bin, load in layout.loads {
     if load.is_empty() or load.any(group => site.origins[group].pin is not none) { continue }

@@ -4,8 +4,8 @@
 // the rest, or be the only one that's large in the measure that ran out.
 
 import random
+import ../common/draw { draw }
 import ../common/knapsack { Choice, Knapsack, steps_per_choice }
-import ../pack/refill { draw }
 import ./layout { Layout }
 import ./site { Site }
 

@@ -3,7 +3,7 @@
 // Any number of bins may look easy and yet be impossible to empty, such as those with one large
 // group. They tend to resemble each other, so failures only make it give up on bins like them.
 
-import ../pack/refill { base_value }
+import ../common/catalog { base_value }
 import ./layout { Layout }
 import ./site { Site }
 

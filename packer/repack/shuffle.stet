@@ -4,9 +4,9 @@
 // easier to place. But here a group is worth more at home, and the moves are limited.
 
 import random
-import ../common/catalog { weight_of }
+import ../common/catalog { base_value, weight_of }
+import ../common/draw { draw }
 import ../common/knapsack { Choice, Knapsack, steps_per_choice }
-import ../pack/refill { base_value, draw }
 import ./layout { Layout }
 import ./room_index { RoomIndex }
 import ./site { Site }
@@ -56,15 +56,11 @@ pub fn Shuffle.new(site: Site, take layout: Layout) -> Shuffle {
     layout,
     first_alike,
     raises: List.filled(kinds.size, 0.0),
-    home_value: home_share * mean_value(site),
+    home_value: home_share * site.catalog.mean_value(),
     values: List.filled(kinds.size, 0.0),
     knapsack: Knapsack(site.catalog),
     rng: random.new(0),
   }
-}
-
-pub fn mean_value(site: Site) -> F64 {
-  site.catalog.kinds.sum(base_value) / F64(site.catalog.kinds.size)
 }
 
 pub fn Shuffle.steps(self) -> Int { @own_steps + @open.steps + @knapsack.steps() }
