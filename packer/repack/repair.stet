@@ -36,8 +36,14 @@ pub fn keep_only_repairs(site: Site, edit layout: Layout) {
 
 // Puts as many groups at home as it can without a search, in a layout that has no others.
 fn send_home(site: Site, edit layout: Layout) {
+  // Keeping the lightest groups is usually best, and gives the next step a choice to beat.
   settle(site, edit layout, may_reopen: true)
+
+  // But a few light groups may keep out many that are apart from them. The promise about two sets,
+  // rule 11 of NOTES.md, rests on this step, so it has to run even with no steps to spend.
   evict_most_opposed(site, edit layout)
+
+  // That passes over split groups, and may have made room for one. Rule 10 needs it to go back.
   settle(site, edit layout, may_reopen: true)
 }
 
