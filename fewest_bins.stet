@@ -10,7 +10,6 @@ import ./packer/common/catalog { Catalog, Load }
 import ./packer/common/groups { Grouping, group_items }
 import ./packer/common/present as presents
 import ./packer/common/problem as problems
-import ./packer/pack/clique_bound { find_clique }
 import ./packer/pack/largest_first { pack_largest_first }
 import ./packer/pack/lower_bound { lower_bound }
 import ./packer/pack/search { Search }
@@ -96,10 +95,7 @@ export fn pack(problem: Problem, max_steps: Steps = default_max_steps) -> Packin
   problem.validate()
   grouping = group_items(problem)
   catalog = Catalog(problem.capacity, grouping.groups)
-  bound = lower_bound(problem, grouping, find_clique(catalog)) catch _ {
-    panic("no two groups in the clique that's found can share a bin")
-  }
-
+  bound = lower_bound(problem, grouping, catalog)
   best = tighten(catalog, pack_largest_first(catalog), bound, max_steps)
 
   places = place_items(problem.items.size, grouping, catalog, best.loads)

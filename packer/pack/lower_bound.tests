@@ -1,7 +1,7 @@
 import ../common/groups { group_items }
 
 fn bound(problem: Problem, clique: [Int]) -> Int {
-  lower_bound(problem, group_items(problem), clique)
+  bound_with_clique(problem.capacity, group_items(problem).groups, clique)
 }
 
 test "the bound is the larger of the clique and the bound from the sizes" {

@@ -12,7 +12,6 @@ import ../common/catalog { Catalog, Load }
 import ../common/groups { Group, Grouping, group_items }
 import ../common/present { Present }
 import ../common/problem { Problem }
-import ../pack/clique_bound { find_clique }
 import ../pack/largest_first { pack_largest_first }
 import ../pack/lower_bound { lower_bound }
 
@@ -75,10 +74,7 @@ fn with_bound(problem: Problem, grouping: Grouping) -> Pinned {
   }
 
   catalog = Catalog(problem.capacity, grouping.groups)
-  bound = lower_bound(problem, grouping, find_clique(catalog)) catch _ {
-    panic("no two groups in the clique that's found can share a bin")
-  }
-
+  bound = lower_bound(problem, grouping, catalog)
   Pinned { groups: grouping.groups, catalog, lower_bound: bound }
 }
 
