@@ -14,7 +14,7 @@ import ./packer/pack/largest_first { pack_largest_first }
 import ./packer/pack/lower_bound { lower_bound }
 import ./packer/pack/search { Search }
 import ./packer/pack/tighten { tighten }
-import ./packer/repack/pinned { Pinned }
+import ./packer/repack/plain_problem { plain_problem_and_bound }
 import ./packer/repack/plan { plan }
 import ./packer/repack/site { Site }
 import ./packer/rules/reasons { is_first_reason }
@@ -175,9 +175,9 @@ export fn repack(
   starts = present.bins_by_item(problem.items.size)
   grouping = group_items(problem)
   site = Site(problem, grouping.groups, present)
-  pinned = Pinned(problem, grouping, present, starts)
+  (plain, bound) = plain_problem_and_bound(problem, grouping, present, starts)
 
-  best = plan(site, pinned, max_moves else Int.max_value(), max_steps)
+  best = plan(site, plain, bound, max_moves else Int.max_value(), max_steps)
 
   places = place_items(problem.items.size, grouping, site.catalog, best.loads)
   proposal = Proposal {
@@ -187,7 +187,7 @@ export fn repack(
     is_held_by_limit: best.is_held_by_limit,
   }
 
-  assemble_repacking(problem, present, proposal, pinned.lower_bound, max_moves) catch _ {
+  assemble_repacking(problem, present, proposal, bound, max_moves) catch _ {
     panic("no bin is empty or retired, and every capacity, pair, pin, limit and bound is kept")
   }
 }

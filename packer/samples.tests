@@ -6,7 +6,7 @@ import ./common/groups { group_items }
 import ./common/open_bin { fits }
 import ./common/present { Present }
 import ./common/problem { Problem }
-import ./repack/pinned { Pinned }
+import ./repack/plain_problem { PlainProblem, plain_problem_and_bound }
 import ./repack/site { Site }
 
 pub fn catalog_of(problem: Problem) -> Catalog {
@@ -17,8 +17,9 @@ pub fn site_of(problem: Problem, present: Present) -> Site {
   Site(problem, group_items(problem).groups, present)
 }
 
-pub fn pinned_of(problem: Problem, present: Present) -> Pinned {
-  Pinned(problem, group_items(problem), present, present.bins_by_item(problem.items.size))
+pub fn plain_of(problem: Problem, present: Present) -> (PlainProblem, Int) {
+  starts = present.bins_by_item(problem.items.size)
+  plain_problem_and_bound(problem, group_items(problem), present, starts)
 }
 
 // A problem in one measure, with a capacity of 10.

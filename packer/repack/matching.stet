@@ -5,18 +5,18 @@
 
 import ../common/catalog { Load }
 import ./layout { Layout }
-import ./pinned { Pinned }
+import ./plain_problem { PlainProblem }
 import ./site { Home, Origin, Site, homes_from }
 
 // A common kind is in most bins, so a load is only compared with this many for each of its kinds.
 const most_bins_to_compare = 64
 
 // Returns what's in each of the layout's bins that's in use, as the search would count it.
-pub fn loads_of(site: Site, pinned: Pinned, layout: Layout) -> List<Load> {
+pub fn loads_of(site: Site, plain: PlainProblem, layout: Layout) -> List<Load> {
   var loads = List<Load>.filled(layout.loads.size, [])
-  for number, kind in pinned.catalog.kinds {
+  for number, kind in plain.catalog.kinds {
     for group in kind.groups {
-      bin = layout.bin_of[site_group(site, pinned, group)] else panic("every group is in a bin")
+      bin = layout.bin_of[plain.site_group(site, group)] else panic("every group is in a bin")
       loads[bin].push(number)
     }
   }
@@ -25,9 +25,8 @@ pub fn loads_of(site: Site, pinned: Pinned, layout: Layout) -> List<Load> {
 }
 
 // Returns a layout that has these loads.
-pub fn layout_of(site: Site, pinned: Pinned, loads: [Load]) -> Layout {
-  kinds =
-    pinned.catalog.kinds.map(kind => kind.groups.map(group => site_group(site, pinned, group)))
+pub fn layout_of(site: Site, plain: PlainProblem, loads: [Load]) -> Layout {
+  kinds = plain.catalog.kinds.map(kind => kind.groups.map(group => plain.site_group(site, group)))
   var layout = Layout(site), vacancies = Map<(Int, Int), Int>()
   for at, found in match_bins(site, kinds, loads) {
     bin = found else layout.add_bin(site)
@@ -54,11 +53,6 @@ pub fn layout_of(site: Site, pinned: Pinned, loads: [Load]) -> Layout {
   }
 
   layout
-}
-
-// The search joins the groups that are pinned in one bin, and the first stands for them all here.
-fn site_group(site: Site, pinned: Pinned, group: Int) -> Int {
-  site.group_of[pinned.groups[group].items[0]] else panic("a group's items are placeable")
 }
 
 fn main_home(origin: Origin) -> Int? {

@@ -9,7 +9,7 @@ import ./every_way { try_every_way }
 import ./layout { Layout }
 import ./matching { layout_of, loads_of }
 import ./move_floor { MoveFloor }
-import ./pinned { Pinned }
+import ./plain_problem { PlainProblem }
 import ./repair { keep_only_repairs, repair }
 import ./settle { settle }
 import ./site { Site }
@@ -24,7 +24,13 @@ pub data Plan {
   is_held_by_limit: Bool,
 }
 
-pub fn plan(site: Site, pinned: Pinned, max_moves: Int, max_steps: Int) -> Plan {
+pub fn plan(
+  site: Site,
+  plain: PlainProblem,
+  lower_bound: Int,
+  max_moves: Int,
+  max_steps: Int,
+) -> Plan {
   claim if result.search_finished {
     any Search.run(finished, _, _) returned outcome {
       outcome is :impossible and finished.bin_limit == result.numbers.size - 1
@@ -32,10 +38,10 @@ pub fn plan(site: Site, pinned: Pinned, max_moves: Int, max_steps: Int) -> Plan 
   }
 
   // If nothing can stay where it is, every packing takes the same moves.
-  first = pinned.first_packing()
+  first = plain.first_packing(site)
   if site.origins.all(origin => origin.homes.is_empty()) {
-    best = tighten(pinned.catalog, first, pinned.lower_bound, max_steps)
-    return numbered(site, layout_of(site, pinned, best.loads), best)
+    best = tighten(plain.catalog, first, lower_bound, max_steps)
+    return numbered(site, layout_of(site, plain, best.loads), best)
   }
 
   // A limit that lets every item move starts from the very answer that a limit of 0 gets with a
@@ -45,10 +51,10 @@ pub fn plan(site: Site, pinned: Pinned, max_moves: Int, max_steps: Int) -> Plan 
 
   repaired = repair(site, steps / 4)
   var layout = repaired.layout, steps_left = steps - repaired.steps
-  steps_left -= pack_around_stayers(site, edit layout, pinned.lower_bound, steps_left / 3)
-  var best = improve(site, pinned, edit layout, first, limit, steps_left)
+  steps_left -= pack_around_stayers(site, edit layout, lower_bound, steps_left / 3)
+  var best = improve(site, plain, lower_bound, edit layout, first, limit, steps_left)
   if is_unlimited {
-    best = improve(site, pinned, edit layout, best.loads, max_moves, max_steps - steps)
+    best = improve(site, plain, lower_bound, edit layout, best.loads, max_moves, max_steps - steps)
   }
 
   numbered(site, layout, best)
@@ -61,7 +67,8 @@ pub fn plan(site: Site, pinned: Pinned, max_moves: Int, max_steps: Int) -> Plan 
 // bins, and it's better at finding a very tight packing. So it goes first, with half of the steps.
 fn improve(
   site: Site,
-  pinned: Pinned,
+  plain: PlainProblem,
+  lower_bound: Int,
   edit layout: Layout,
   take known: List<Load>,
   max_moves: Int,
@@ -73,19 +80,19 @@ fn improve(
     }
   }
 
-  (catalog, bound) = (pinned.catalog, pinned.lower_bound)
+  (catalog, bound) = (plain.catalog, lower_bound)
   (floor, allowed) = (MoveFloor(site), max(max_moves, layout.moves))
 
   // The search ignores moves, so it only goes one bin further than the limit could.
   reachable = floor.bins_for(allowed)
-  start = if known.size < layout.bins_in_use { known } else { loads_of(site, pinned, layout) }
+  start = if known.size < layout.bins_in_use { known } else { loads_of(site, plain, layout) }
   best = tighten(catalog, start, max(bound, reachable - 1), max_steps / 2)
   var steps_left = max_steps - best.steps
 
   goal = max(reachable, if best.search_finished { best.loads.size } else { bound })
   steps_left -= close_bins(site, edit layout, goal, allowed, steps_left - steps_left / 3)
   if reachable <= best.loads.size < layout.bins_in_use {
-    var fresh = layout_of(site, pinned, best.loads)
+    var fresh = layout_of(site, plain, best.loads)
     settle(site, edit fresh)
     steps_left -= trim_moves(site, edit fresh, floor.moves_for(fresh.bins_in_use), steps_left / 2)
     if fresh.moves <= max(max_moves, layout.moves) { layout = fresh }

@@ -87,6 +87,17 @@ fn Site.add_pins(edit self, pinned: [Int], bins: [Int?]) fails PresentError {
   }
 }
 
+// Returns the groups in the site's order, with the site's numbers for their conflicts.
+pub fn Site.groups(self) -> List<Group> {
+  var groups =
+    @catalog.kinds.map(kind => Group { items: [], sizes: kind.sizes, conflicts: kind.conflicts })
+  for item, found in @group_of {
+    if found is some(group) { groups[group].items.push(item) }
+  }
+
+  groups
+}
+
 // How many of the group's items are in this bin now, and so needn't move if it ends there.
 pub fn Site.items_at_home(self, group: Int, bin: Int) -> Int {
   homes = @origins[group].homes

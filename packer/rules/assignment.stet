@@ -29,6 +29,18 @@ pub spec fn Assignment.is_valid(self, capacity: [Int], groups: [Group]) -> Bool 
     }
 }
 
+// `pins` has the bin that each group is pinned in, if any. An assignment's bins have no numbers, so
+// this says that two pinned groups share a bin exactly when they're pinned in the same one.
+pub spec fn Assignment.keeps_pins(self, pins: [Int?]) -> Bool {
+  every one, pin in pins {
+    every other in 0..pins.size {
+      if pin is not none and pins[other] is not none {
+        (@bin_of.get(one) == @bin_of.get(other)) == (pin == pins[other])
+      }
+    }
+  }
+}
+
 // The total size of the bin's groups in one measure.
 pub spec fn Assignment.load(self, groups: [Group], bin: Int, measure: Int) -> Int {
   range_list(0, groups.size).sum(number => {
