@@ -174,7 +174,7 @@ export fn repack(
   problem.validate()
   starts = present.bins_by_item(problem.items.size)
   grouping = group_items(problem)
-  site = Site(problem, grouping.groups, present)
+  site = Site(problem, grouping.groups, present, starts)
   (plain, bound) = plain_problem_and_bound(problem, grouping, present, starts)
 
   best = plan(site, plain, bound, max_moves else Int.max_value(), max_steps)

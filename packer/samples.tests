@@ -14,7 +14,7 @@ pub fn catalog_of(problem: Problem) -> Catalog {
 }
 
 pub fn site_of(problem: Problem, present: Present) -> Site {
-  Site(problem, group_items(problem).groups, present)
+  Site(problem, group_items(problem).groups, present, present.bins_by_item(problem.items.size))
 }
 
 pub fn plain_of(problem: Problem, present: Present) -> (PlainProblem, Int) {

@@ -38,10 +38,12 @@ pub fn Origin.most_at_home(self) -> Int { @homes.map(home => home.items).max() e
 // `items` is how many of a group's items are in the bin.
 pub data Home { bin: Int, items: Int }
 
-pub fn Site.new(problem: Problem, groups: [Group], present: Present) -> Site fails PresentError {
+// `starts` has each item's present bin. It fails if the sizes or pairs rule out a pin.
+pub fn Site.new(problem: Problem, groups: [Group], present: Present, starts: [Int?]) -> Site
+    fails PresentError {
+  proved require present.is_well_formed(problem.items.size)
   claim if fails PresentError(error) { present.has_mistake(problem.items.size, error) }
 
-  starts = present.bins_by_item(problem.items.size)
   retired = Set.of(present.retired)
   in_service =
     starts.map(start => if start is some(number) and retired.has(number) { none } else { start })
