@@ -14,6 +14,7 @@ import ./packer/pack/largest_first { pack_largest_first }
 import ./packer/pack/lower_bound { lower_bound }
 import ./packer/pack/search { Search }
 import ./packer/pack/tighten { tighten }
+import ./packer/repack/improve { Task }
 import ./packer/repack/plain_problem { plain_problem_and_bound }
 import ./packer/repack/plan { plan }
 import ./packer/repack/site { Site }
@@ -177,9 +178,10 @@ export fn repack(
   site = Site(problem, grouping.groups, present, starts)
   (plain, bound) = plain_problem_and_bound(problem, grouping, present, starts)
 
-  best = plan(site, plain, bound, max_moves else Int.max_value(), max_steps)
+  task = Task { site, plain, lower_bound: bound }
+  best = plan(task, max_moves, max_steps)
 
-  places = place_items(problem.items.size, grouping, site.catalog, best.loads)
+  places = place_items(problem.items.size, grouping, task.site.catalog, best.loads)
   proposal = Proposal {
     places,
     numbers: best.numbers,

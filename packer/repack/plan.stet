@@ -4,15 +4,14 @@ import ../common/catalog { Load }
 import ../pack/search { Search }
 import ../pack/tighten { Best, tighten }
 import ./around { pack_around_stayers }
-import ./consolidate { close_bins, trim_moves }
-import ./every_way { try_every_way }
+import ./budget { Budget }
+import ./improve { Task, improve }
 import ./layout { Layout }
-import ./matching { layout_of, loads_of }
-import ./move_floor { MoveFloor }
-import ./plain_problem { PlainProblem }
-import ./repair { keep_only_repairs, repair }
-import ./settle { settle }
+import ./matching { layout_of }
+import ./repair { repair }
 import ./site { Site }
+
+const no_limit = Int.max_value()
 
 pub data Plan {
   // The bins in use, in ascending order of the caller's numbers for them.
@@ -24,93 +23,58 @@ pub data Plan {
   is_held_by_limit: Bool,
 }
 
-pub fn plan(
-  site: Site,
-  plain: PlainProblem,
-  lower_bound: Int,
-  max_moves: Int,
-  max_steps: Int,
-) -> Plan {
+// An answer so far, and the tightest packing that's known at any cost in moves.
+data Draft { layout: Layout, tightest: Best }
+
+pub fn plan(task: Task, max_moves: Int?, max_steps: Int) -> Plan {
   claim if result.search_finished {
     any Search.run(finished, _, _) returned outcome {
       outcome is :impossible and finished.bin_limit == result.numbers.size - 1
     }
   }
 
-  // If nothing can stay where it is, every packing takes the same moves.
-  first = plain.first_packing(site)
-  if site.origins.all(origin => origin.homes.is_empty()) {
-    best = tighten(plain.catalog, first, lower_bound, max_steps)
-    return numbered(site, layout_of(site, plain, best.loads), best)
+  draft = if task.site.origins.all(origin => origin.homes.is_empty()) {
+    draft_afresh(task, max_steps)
+  } else if max_moves is some(limit) and limit < task.site.origins.sum(origin => origin.placed) {
+    draft_within(task, limit, max_steps)
+  } else {
+    draft_without_limit(task, max_steps)
   }
 
-  // A limit that lets every item move starts from the very answer that a limit of 0 gets with a
-  // tenth of the steps, so it can't do worse than that.
-  is_unlimited = max_moves >= site.origins.sum(origin => origin.placed)
-  (limit, steps) = if is_unlimited { (0, max_steps / 10) } else { (max_moves, max_steps) }
-
-  repaired = repair(site, steps / 4)
-  var layout = repaired.layout, steps_left = steps - repaired.steps
-  steps_left -= pack_around_stayers(site, edit layout, lower_bound, steps_left / 3)
-  var best = improve(site, plain, lower_bound, edit layout, first, limit, steps_left)
-  if is_unlimited {
-    best = improve(site, plain, lower_bound, edit layout, best.loads, max_moves, max_steps - steps)
-  }
-
-  numbered(site, layout, best)
+  numbered(task.site, draft.layout, draft.tightest)
 }
 
-// Looks for fewer bins within the limit, and then for fewer moves. A layout that's within the limit
-// never gets worse. `known` is a packing at any cost in moves, and it returns one that's as tight.
-//
-// Small changes to the present bins save moves, but only plain packing's search can rule out fewer
-// bins, and it's better at finding a very tight packing. So it goes first, with half of the steps.
-fn improve(
-  site: Site,
-  plain: PlainProblem,
-  lower_bound: Int,
-  edit layout: Layout,
-  take known: List<Load>,
-  max_moves: Int,
-  max_steps: Int,
-) -> Best {
-  claim if result.search_finished {
-    any Search.run(finished, _, _) returned outcome {
-      outcome is :impossible and finished.bin_limit == result.loads.size - 1
-    }
-  }
+// If nothing can stay where it is, every packing takes the same moves, so it's plain packing.
+fn draft_afresh(task: Task, max_steps: Int) -> Draft {
+  first = task.plain.first_packing(task.site)
+  tightest = tighten(task.plain.catalog, first, task.lower_bound, max_steps)
+  Draft { layout: layout_of(task.site, task.plain, tightest.loads), tightest }
+}
 
-  (catalog, bound) = (plain.catalog, lower_bound)
-  (floor, allowed) = (MoveFloor(site), max(max_moves, layout.moves))
+// Makes the repairs, packs what has to move anyway, and then spends the rest of the limit.
+fn draft_within(task: Task, max_moves: Int, max_steps: Int) -> Draft {
+  var budget = Budget(max_steps)
+  first = task.plain.first_packing(task.site)
+  repaired = repair(task.site, budget.share(:repairs))
+  budget.spend(repaired.steps)
 
-  // The search ignores moves, so it only goes one bin further than the limit could.
-  reachable = floor.bins_for(allowed)
-  start = if known.size < layout.bins_in_use { known } else { loads_of(site, plain, layout) }
-  best = tighten(catalog, start, max(bound, reachable - 1), max_steps / 2)
-  var steps_left = max_steps - best.steps
+  var layout = repaired.layout
+  around_steps = budget.share(:packing_around)
+  budget.spend(pack_around_stayers(task.site, edit layout, task.lower_bound, around_steps))
 
-  goal = max(reachable, if best.search_finished { best.loads.size } else { bound })
-  steps_left -= close_bins(site, edit layout, goal, allowed, steps_left - steps_left / 3)
-  if reachable <= best.loads.size < layout.bins_in_use {
-    var fresh = layout_of(site, plain, best.loads)
-    settle(site, edit fresh)
-    steps_left -= trim_moves(site, edit fresh, floor.moves_for(fresh.bins_in_use), steps_left / 2)
-    if fresh.moves <= max(max_moves, layout.moves) { layout = fresh }
-  }
+  tightest = improve(task, edit layout, first, max_moves, budget.left)
+  Draft { layout, tightest }
+}
 
-  // The moves that are taken back may pay for closing another bin, so some steps are kept for that.
-  loop {
-    (bins, moves) = (layout.bins_in_use, layout.moves)
-    kept = if bins > best.loads.size and moves <= max_moves { steps_left / 3 } else { 0 }
-    steps_left -= trim_moves(site, edit layout, floor.moves_for(bins), steps_left - kept)
-    if layout.moves == moves { break }
-    steps_left -= close_bins(site, edit layout, goal, max(max_moves, layout.moves), steps_left / 2)
-    if layout.bins_in_use == bins { break }
-  }
-
-  try_every_way(site, edit layout, goal, max_moves, steps_left)
-  if layout.moves > max_moves { keep_only_repairs(site, edit layout) }
-  best
+// A limit that lets every item move is the same as none. This starts from the very answer that a
+// limit of 0 gets with a share of the steps, and only improves it, which is rule 12 of NOTES.md.
+fn draft_without_limit(task: Task, max_steps: Int) -> Draft {
+  budget = Budget(max_steps)
+  held = draft_within(task, 0, budget.share(:limit_of_zero))
+  var layout = held.layout
+  rest = budget.all_but(:limit_of_zero)
+  tightest = improve(task, edit layout, held.tightest.loads, no_limit, rest)
+  Draft { layout, tightest }
 }
 
 // Gives the added bins that are in use the lowest numbers that are neither present nor retired.
