@@ -3,24 +3,14 @@
 import fewest_bins { Problem, pack }
 import random
 import tasks
+import ../tests/helpers/check { check }
+import ../tests/helpers/problems { mixed_jobs, ring_of }
 
 const item_count = 100_000
 
-fn check(holds: Bool, what: Str) {
-  if not holds { fail Failed { what } }
-}
-
-data Failed { what: Text }
-
 fn main() {
   var rng = random.new(1)
-  mixed = Problem {
-    capacity: [1000, 1000],
-    items: List.filled_by(item_count, _ => List.filled_by(2, _ => 100 + rng.below(301))),
-    together: List.filled_by(1000, pair => (2 * pair, 2 * pair + 1)),
-    apart: List.filled_by(item_count - 2, item => (item, item + 2)),
-  }
-
+  mixed = mixed_jobs(item_count, edit rng)
   first = pack(mixed, max_steps: 0)
   best = pack(mixed, max_steps: 20_000_000)
   check(best.bins.sum(bin => bin.items.size) == item_count, "every item is in a bin")
@@ -30,7 +20,7 @@ fn main() {
   crowded = pack(Problem {
     capacity: [item_count * item_count],
     items: List.filled_by(item_count, item => List.filled(1, item)),
-    apart: List.filled_by(5, item => (item, (item + 1) % 5)),
+    apart: ring_of(5),
   })
 
   check(crowded.bins.size == 3 and crowded.is_minimal(), "a search of crowded bins finishes")

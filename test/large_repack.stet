@@ -4,18 +4,15 @@
 import fewest_bins { MoveLimit, Present, Problem, Repacking, pack, repack }
 import random
 import tasks { Limits }
+import ../tests/helpers/answers { numbers, summary }
+import ../tests/helpers/check { check }
+import ../tests/helpers/problems { half_full, mixed_jobs, ring_of, rivals, small_jobs }
 
 const item_count = 100_000
 
 // Scripts get a development build, in which the slowest takes about a tenth of the time limit.
 const steps = 10_000_000
 const time_limit = Limits { cpu: :total(30s) }
-
-data Failed { what: Text }
-
-fn check(holds: Bool, what: Str) {
-  if not holds { fail Failed { what } }
-}
 
 fn run(name: Str, problem: Problem, present: Present, max_moves: MoveLimit? = none) -> Repacking {
   start = Clock.monotonic()
@@ -24,10 +21,6 @@ fn run(name: Str, problem: Problem, present: Present, max_moves: MoveLimit? = no
   time = Clock.monotonic() - start
   Console.print("{name}: {bins} bins, bound {bound}, {moves} moves, {time.ms()} ms")
   result
-}
-
-fn summary(result: Repacking) -> (Int, Int, Int, Bool) {
-  (result.bins.size, result.moves.size, result.lower_bound, result.is_minimal())
 }
 
 // Puts each run of this many items in a bin.
@@ -39,22 +32,22 @@ fn every_nth(step: Int) -> List<Int> { List.filled_by(item_count / step, at => a
 
 // This is case 7 of tests/repack_cases.tests, with a hundred times the bins, pins and limit.
 fn half_full_bins() {
-  problem = Problem { capacity: [100], items: List<List<Int>>.filled(item_count, [10]) }
-  held = run("half full, held", problem, in_runs(5), 5000)
+  (problem, present) = half_full(item_count / 5)
+  held = run("half full, held", problem, present, 5000)
   check(summary(held) == (19_000, 5000, 10_000, false), "the limit is spent on whole bins")
 
-  free = run("half full", problem, in_runs(5))
+  free = run("half full", problem, present)
   check(summary(free) == (10_000, 50_000, 10_000, true), "half of the bins stay as they are")
 
   pins = List.filled_by(12_000, bin => 5 * (bin * 7 % 20_000) + bin % 5)
-  pinned = run("half full, pinned", problem, in_runs(5, pins))
+  pinned = run("half full, pinned", problem, Present { ..present, pinned: pins })
   check(summary(pinned) == (12_000, 40_000, 12_000, true), "only the bins with pins stay")
 }
 
 // These are cases 7 and 8 of tests/retire_cases.tests, a hundred times as large.
 fn retired_bins() {
-  problem = Problem { capacity: [100], items: List<List<Int>>.filled(item_count, [10]) }
-  present = in_runs(5, retired: List.filled_by(2000, bin => bin))
+  var (problem, present) = half_full(item_count / 5)
+  present.retired = List.filled_by(2000, bin => bin)
   emptied = run("retired, no moves allowed", problem, present, 0)
   check(summary(emptied) == (18_000, 10_000, 10_000, false), "only the retired bins are emptied")
 
@@ -64,21 +57,18 @@ fn retired_bins() {
   free = run("retired", problem, present)
   check(summary(free) == (10_000, 50_000, 10_000, true), "retiring adds no moves to a merge")
 
-  all = run("all retired", problem, in_runs(5, retired: List.filled_by(20_000, bin => bin)), 0)
+  present.retired = List.filled_by(20_000, bin => bin)
+  all = run("all retired", problem, present, 0)
   check(summary(all) == (10_000, 100_000, 10_000, true), "every item moves")
-  numbers = all.bins.map(bin => bin.number)
-  check(numbers == List.filled_by(10_000, at => 20_000 + at), "added bins follow the retired ones")
+  check(
+    numbers(all) == List.filled_by(10_000, at => 20_000 + at),
+    "added bins follow the retired ones",
+  )
 }
 
-fn mixed_jobs() {
+fn mixed_starts() {
   var rng = random.new(1)
-  problem = Problem {
-    capacity: [1000, 1000],
-    items: List.filled_by(item_count, _ => List.filled_by(2, _ => 100 + rng.below(301))),
-    together: List.filled_by(1000, pair => (2 * pair, 2 * pair + 1)),
-    apart: List.filled_by(item_count - 2, item => (item, item + 2)),
-  }
-
+  problem = mixed_jobs(item_count, edit rng)
   plain = pack(problem, max_steps: 0).bins.size
   check(run("all in one bin", problem, in_runs(item_count)).bins.size <= plain, "one bin is spread")
   check(run("a bin each", problem, in_runs(1)).bins.size <= plain, "lone items are gathered")
@@ -114,7 +104,7 @@ fn crowded_bins() {
   ring = Problem {
     capacity: [item_count * item_count / 4],
     items: List.filled_by(item_count, item => List.filled(1, item)),
-    apart: List.filled_by(5, item => (item, (item + 1) % 5)),
+    apart: ring_of(5),
   }
 
   check(run("crowded", ring, in_runs(item_count / 4)).bins.size == 3, "crowded bins are merged")
@@ -122,15 +112,7 @@ fn crowded_bins() {
 
 // Each of 1,000 bins has seven small items, which are apart from its other 30.
 fn rival_sets() {
-  items = List.filled_by(37_000, item => List.filled(1, if item % 37 < 7 { 1 } else { 2 }))
-  var problem = Problem { capacity: [100], items }
-  for first in 0..items.size by 37 {
-    for small in first..first + 7 {
-      for large in first + 7..first + 37 { problem.apart.push((small, large)) }
-    }
-  }
-
-  present = Present { placed: List.filled_by(items.size, item => (item, item / 37)) }
+  (problem, present) = rivals(bins: 1000, larger_set: 30, capacity: 100)
   held = run("rival sets, held", problem, present, 7000)
   check((held.bins.size, held.moves.size) == (1000, 7000), "only the smaller sets move")
 }
@@ -138,21 +120,17 @@ fn rival_sets() {
 // This is the first case of tests/stuck_bins.tests, with 99,000 full bins. It needs the default
 // steps.
 fn stuck_bins() {
-  var problem = Problem { capacity: [80, 80], items: [] }
-  for bin in 0..100 {
-    problem.items.grow_by(10, if bin % 2 == 0 { [2, 8] } else { [8, 2] })
-  }
-
+  var (problem, present) = small_jobs(100)
+  for item in problem.items.size..item_count { present.placed.push((item, item)) }
   problem.items.grow_to(item_count, [80, 80])
-  placed = List.filled_by(item_count, item => (item, if item < 1000 { item / 10 } else { item }))
-  result = tasks.isolated(limits: time_limit, () => repack(problem, Present { placed }, 400))
+  result = tasks.isolated(limits: time_limit, () => repack(problem, present, 400))
   check(result.bins.size <= 99_070, "full bins don't cost the saving in the others")
 }
 
 fn main() {
   half_full_bins()
   retired_bins()
-  mixed_jobs()
+  mixed_starts()
   crowded_bins()
   rival_sets()
   stuck_bins()

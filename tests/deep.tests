@@ -3,9 +3,8 @@
 import fewest_bins { Problem, pack }
 import random
 import ../packer/pack/largest_first { pack_largest_first }
-import ../packer/pack/search { Outcome, Search }
 import ../packer/pack/tighten { tighten }
-import ../packer/samples { catalog_of, random_problem }
+import ./helpers/samples { catalog_of, outcome, random_problem }
 import ./model { expect_valid, fewest_by_sets, fewest_possible }
 
 // About three items fill a bin, and the bins are barely large enough for the total.
@@ -29,12 +28,6 @@ fn tight_problem(seed: Int) -> Problem {
   together = List.filled_by(rng.below(2), _ => (rng.below(count), rng.below(count)))
   apart = List.filled_by(count * rng.below(3), _ => (rng.below(count), rng.below(count)))
   Problem { capacity, items, together, apart: apart.filter(pair => pair.0 != pair.1) }
-}
-
-fn outcome(problem: Problem, bin_limit: Int, batch_steps: Int) -> Outcome {
-  catalog = catalog_of(problem)
-  var search = Search(catalog, bin_limit, batch_steps)
-  search.run(catalog, Int.max_value())
 }
 
 test "the two exact models agree" (seed: u32) {

@@ -5,7 +5,7 @@ import random
 import ../packer/pack/largest_first { pack_largest_first }
 import ../packer/pack/search { Search }
 import ../packer/pack/tighten { tighten }
-import ../packer/samples { catalog_of, random_problem }
+import ./helpers/samples { catalog_of, random_problem }
 import ./model { expect_valid, fewest_possible }
 
 // Cuts full bins into pieces, so the fewest bins is known at sizes that the model can't reach.

@@ -2,8 +2,8 @@
 
 import fewest_bins { MoveLimit, Present, PresentError, Problem, repack }
 import random
-import ../packer/samples { in_bins, random_present, random_problem }
-import ./repack_cases { summary }
+import ./helpers/answers { summary }
+import ./helpers/samples { in_bins, random_present, random_problem }
 
 // Each bin is exactly filled by three items.
 fn full_bins(count: Int) -> (Problem, Present) {

@@ -1,5 +1,6 @@
 import fewest_bins { Bin, Problem, Unplaceable, pack }
-import ../packer/samples { random_problem }
+import ./helpers/problems { ring_of }
+import ./helpers/samples { random_problem }
 import ./model { expect_valid, fewest_possible }
 
 test "it returns each bin's items and spare room, and what fits nowhere" {
@@ -55,8 +56,7 @@ test "the search tightens a largest-first packing" {
 }
 
 test "a packing over the bound is only minimal once the search has finished" {
-  ring: List<(Int, Int)> = [(0, 1), (1, 2), (2, 3), (3, 4), (4, 0)]
-  problem = Problem { capacity: [10], items: List<List<Int>>.filled(5, [1]), apart: ring }
+  problem = Problem { capacity: [10], items: List<List<Int>>.filled(5, [1]), apart: ring_of(5) }
   expect pack(problem, max_steps: 0).verdict == :out_of_steps
 
   best = pack(problem, max_steps: Int.max_value())
@@ -65,8 +65,7 @@ test "a packing over the bound is only minimal once the search has finished" {
 }
 
 test "a thousand steps are enough to search five items" {
-  ring: List<(Int, Int)> = [(0, 1), (1, 2), (2, 3), (3, 4), (4, 0)]
-  problem = Problem { capacity: [10], items: List<List<Int>>.filled(5, [1]), apart: ring }
+  problem = Problem { capacity: [10], items: List<List<Int>>.filled(5, [1]), apart: ring_of(5) }
   expect pack(problem, max_steps: 1000).verdict == :search_finished
 }
 

@@ -3,8 +3,7 @@
 
 import fewest_bins { Problem, default_max_steps, pack }
 import random
-import ../packer/pack/search { Outcome, Search }
-import ../packer/samples { catalog_of }
+import ./helpers/samples { outcome }
 import ./model { expect_valid }
 
 // A bin has `runs` runs of up to `copies` equal items, of sizes up to `size`, and one more item
@@ -51,24 +50,21 @@ fn planted_problem(shape: Shape, seed: Int) -> Problem {
   problem
 }
 
-fn outcome(shape: Shape, seed: Int, batch_steps: Int, steps: Int) -> Outcome {
-  catalog = catalog_of(planted_problem(shape, seed))
-  var search = Search(catalog, shape.bins, batch_steps)
-  search.run(catalog, steps)
-}
-
 // A few of these take far more steps than the rest, so the search may pause.
 test "the search never rules out a packing that was planted" (seed: u32) {
   set_time_limit(120s)
   for shape in Shape.all {
+    problem = planted_problem(shape, seed)
     for batch_steps in [1, 10_000] {
-      expect outcome(shape, seed, batch_steps, 1_000_000) is not :impossible
+      expect outcome(problem, shape.bins, batch_steps, max_steps: 1_000_000) is not :impossible
     }
   }
 }
 
 test "it finds the packing, for the first ten problems of each shape" {
-  expect outcome(each(Shape.all), each(0..10), 10_000, default_max_steps) is :found(_)
+  shape = each(Shape.all)
+  problem = planted_problem(shape, each(0..10))
+  expect outcome(problem, shape.bins, 10_000, max_steps: default_max_steps) is :found(_)
 }
 
 test "the bound is the planted number of bins, and no more are called minimal" (seed: u32) {

@@ -1,5 +1,5 @@
 import fewest_bins { MoveLimit, Present, PresentError, Problem, pack, repack }
-import ../packer/samples { in_bins, random_present, random_problem, tens }
+import ./helpers/samples { in_bins, random_present, random_problem, tens }
 import ./repack_model { every_outcome, expect_rules, is_pin_at_fault }
 
 const limits: List<MoveLimit?> = [none, 0, 1, 3, 8]

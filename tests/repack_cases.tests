@@ -1,15 +1,10 @@
 // The cases that came with the request for repacking.
 
-import fewest_bins { Move, NumberedBin, Present, Problem, Repacking, Unplaceable, repack }
+import fewest_bins { Move, NumberedBin, Present, Problem, Unplaceable, repack }
 import random
-import ../packer/samples { in_bins, tens }
-
-pub fn numbers(repacking: Repacking) -> List<Int> { repacking.bins.map(bin => bin.number) }
-
-// The bins, the moves, the bound, and whether it's minimal.
-pub fn summary(repacking: Repacking) -> (Int, Int, Int, Bool) {
-  (repacking.bins.size, repacking.moves.size, repacking.lower_bound, repacking.is_minimal())
-}
+import ./helpers/answers { numbers, summary }
+import ./helpers/problems { half_full }
+import ./helpers/samples { in_bins, tens }
 
 test "case 1: one move saves a bin, unless the limit is 0" {
   (problem, present) = (tens([4, 4, 5, 4, 2]), in_bins([3, 3, 7, 7, 9]))
@@ -84,13 +79,12 @@ test "case 6: a split group joins its pinned item" {
 
 // test/large_repack.stet has the same with a hundred times the bins.
 test "case 7: half-full bins are merged as far as the limit and the pins allow" {
-  problem = Problem { capacity: [100], items: List<List<Int>>.filled(1000, [10]) }
-  bins = List.filled_by(1000, item => item / 5)
-  expect summary(repack(problem, in_bins(bins), max_moves: 50)) == (190, 50, 100, false)
-  expect summary(repack(problem, in_bins(bins))) == (100, 500, 100, true)
+  (problem, present) = half_full(200)
+  expect summary(repack(problem, present, max_moves: 50)) == (190, 50, 100, false)
+  expect summary(repack(problem, present)) == (100, 500, 100, true)
 
   pinned = List.filled_by(120, bin => 5 * (bin * 7 % 200) + bin % 5)
-  expect summary(repack(problem, in_bins(bins, pinned))) == (120, 400, 120, true)
+  expect summary(repack(problem, Present { ..present, pinned })) == (120, 400, 120, true)
 }
 
 // Has 100 bins of ten items, which add up to 990 in each, and one new item.

@@ -1,8 +1,9 @@
 // The cases that came with the request for retiring bins, and some that it left out.
 
-import fewest_bins { Move, NumberedBin, Problem, Unplaceable, repack }
-import ../packer/samples { in_bins, tens }
-import ./repack_cases { numbers, summary }
+import fewest_bins { Move, NumberedBin, Present, Problem, Unplaceable, repack }
+import ./helpers/answers { numbers, summary }
+import ./helpers/problems { half_full }
+import ./helpers/samples { in_bins, tens }
 
 test "case 1: a retired bin's items move out, whatever the limit" {
   present = in_bins([3, 3, 7, 7, 9], retired: [3])
@@ -55,22 +56,18 @@ test "case 6: new items skip the retired numbers, and a negative one is refused"
   expect repack(tens([6, 6]), in_bins([], retired: [0, 2, -1])) fails :negative_retired_bin(-1)
 }
 
-fn half_full() -> (Problem, List<Int>) {
-  problem = Problem { capacity: [100], items: List<List<Int>>.filled(1000, [10]) }
-  (problem, List.filled_by(1000, item => item / 5))
-}
-
 test "case 7: what's left of the limit merges half-full bins" {
-  (problem, bins) = half_full()
-  present = in_bins(bins, retired: List.filled_by(20, bin => bin))
+  var (problem, present) = half_full(200)
+  present.retired = List.filled_by(20, bin => bin)
   expect summary(repack(problem, present, max_moves: 0)) == (180, 100, 100, false)
   expect summary(repack(problem, present, max_moves: 150)) == (170, 150, 100, false)
   expect summary(repack(problem, present)) == (100, 500, 100, true)
 }
 
 test "case 8: with every bin retired, all of the items go to added bins" {
-  (problem, bins) = half_full()
-  repacking = repack(problem, in_bins(bins, retired: List.filled_by(200, bin => bin)), max_moves: 0)
+  var (problem, present) = half_full(200)
+  present.retired = List.filled_by(200, bin => bin)
+  repacking = repack(problem, present, max_moves: 0)
   expect summary(repacking) == (100, 1000, 100, true)
   expect numbers(repacking) == List.filled_by(100, at => 200 + at)
 }

@@ -1,45 +1,36 @@
 import fewest_bins { Problem }
-import ../packer/pack/search { Outcome, Search }
-import ../packer/samples { catalog_of, random_problem }
+import ../packer/pack/search { Search }
+import ./helpers/problems { ring_of }
+import ./helpers/samples { catalog_of, outcome, random_problem }
 import ./model { fewest_possible }
 
 // Tiny batches and turns make the search pause and resume everywhere that it can.
-fn outcome(problem: Problem, bin_limit: Int, batch_steps: Int) -> Outcome {
-  catalog = catalog_of(problem)
-  var search = Search(catalog, bin_limit, batch_steps)
-  loop {
-    result = search.run(catalog, batch_steps)
-    if result is not :paused { return result }
-  }
-}
-
 test "the search finds the fewest bins, and rules out one less" (seed: u32) {
   problem = random_problem(seed, 10)
   fewest = fewest_possible(problem)
-  for batch_steps in [1, 10_000] {
+  for steps in [1, 10_000] {
     if fewest > 0 {
-      expect outcome(problem, fewest, batch_steps) is :found(loads) and loads.size == fewest
+      expect outcome(problem, fewest, batch_steps: steps, turn_steps: steps) is :found(loads)
+        and loads.size == fewest
     }
 
     if fewest > 1 {
-      expect outcome(problem, fewest - 1, batch_steps) is :impossible
+      expect outcome(problem, fewest - 1, batch_steps: steps, turn_steps: steps) is :impossible
     }
   }
 }
 
 test "items of no size can't spill into an extra bin" {
-  ring: List<(Int, Int)> = [(0, 1), (1, 2), (2, 3), (3, 4), (4, 0)]
-  problem = Problem { capacity: [0], items: List<List<Int>>.filled(5, [0]), apart: ring }
-  expect outcome(problem, 2, 100) is :impossible
-  expect outcome(problem, 3, 100) is :found(_)
+  problem = Problem { capacity: [0], items: List<List<Int>>.filled(5, [0]), apart: ring_of(5) }
+  expect outcome(problem, 2, batch_steps: 100, turn_steps: 100) is :impossible
+  expect outcome(problem, 3, batch_steps: 100, turn_steps: 100) is :found(_)
 }
 
 test "a crowd of small items doesn't stop the search from finishing" {
-  ring: List<(Int, Int)> = [(0, 1), (1, 2), (2, 3), (3, 4), (4, 0)]
   problem = Problem {
     capacity: [5000],
     items: List.filled_by(60, item => List.filled(1, 60 - item)),
-    apart: ring,
+    apart: ring_of(5),
   }
 
   catalog = catalog_of(problem)
@@ -75,8 +66,7 @@ test "one search goes on to tighter packings, even if its limit drops while it's
 
 test "a bin of many different groups doesn't carry the search far past its steps" {
   items = List.filled_by(2000, item => List.filled(1, item))
-  ring: List<(Int, Int)> = [(0, 1), (1, 2), (2, 3), (3, 4), (4, 0)]
-  catalog = catalog_of(Problem { capacity: [10_000_000], items, apart: ring })
+  catalog = catalog_of(Problem { capacity: [10_000_000], items, apart: ring_of(5) })
   var search = Search(catalog, 2)
   _ = search.run(catalog, 1)
   expect search.steps() < 50_000

@@ -1,19 +1,8 @@
 // Bins that can't be emptied mustn't cost the saving in the others.
 
-import fewest_bins { Present, Problem, repack }
+import fewest_bins { repack }
 import random
-import ../packer/samples { in_bins }
-
-// Half of these bins are out of one measure, and half are out of the other. So one can only be
-// emptied if its ten jobs displace some others, which 14 moves are enough for.
-fn small_jobs(bins: Int) -> (Problem, Present) {
-  var problem = Problem { capacity: [80, 80], items: [] }
-  for bin in 0..bins {
-    problem.items.grow_by(10, if bin % 2 == 0 { [2, 8] } else { [8, 2] })
-  }
-
-  (problem, in_bins(List.filled_by(10 * bins, item => item / 10)))
-}
+import ./helpers/problems { small_jobs }
 
 // Each large job has a bin to itself.
 fn bins_beside(small_bins: Int, large_jobs: List<List<Int>>, max_moves: Int) -> Int {

@@ -2,6 +2,7 @@
 
 import fewest_bins { Present, Problem, pack, repack }
 import random
+import ./helpers/problems { ring_of }
 
 fn small_items(count: Int, apart: [(Int, Int)]) -> Problem {
   items = List.filled_by(count, item => List.filled(1, 1 + 37 * item % 100))
@@ -22,7 +23,7 @@ test "a tree of apart pairs takes two bins" {
 
 test "an odd ring of apart pairs takes three bins" {
   set_time_limit(120s)
-  ring = small_items(1001, List.filled_by(1001, item => (item, (item + 1) % 1001)))
+  ring = small_items(1001, ring_of(1001))
   expect pack(ring).bins.size == 3
 }
 

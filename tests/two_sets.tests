@@ -2,22 +2,7 @@
 
 import fewest_bins { Move, MoveLimit, Present, Problem, Repacking, repack }
 import random
-
-// Each bin has seven items of size 1, and then some of size 2 that are apart from those seven.
-fn rivals(bins: Int, larger_set: Int, capacity: Int) -> (Problem, Present) {
-  var problem = Problem { capacity: [capacity], items: [] }, present = Present { placed: [] }
-  for bin in 0..bins {
-    first = problem.items.size
-    problem.items.grow_by(7, [1])
-    problem.items.grow_by(larger_set, [2])
-    for item in first..problem.items.size { present.placed.push((item, bin)) }
-    for small in first..first + 7 {
-      for large in first + 7..problem.items.size { problem.apart.push((small, large)) }
-    }
-  }
-
-  (problem, present)
-}
+import ./helpers/problems { rivals }
 
 fn moved_sizes(problem: Problem, repacking: Repacking) -> List<Int> {
   repacking.moves.map(move => problem.items[move.item][0])
@@ -65,14 +50,14 @@ fn Drawn.add_bin(edit self, edit rng: random.Rng, has_other_faults: Bool) {
     if set == 2 and rng.chance(0.2) { @problem.together.push((sets[2][0], item)) }
   }
 
-  rivals = sets[0] + sets[1]
+  opposed = sets[0] + sets[1]
   for one in sets[0] {
     for other in sets[1] { @problem.apart.push((one, other)) }
   }
 
-  for one in rivals {
+  for one in opposed {
     if first > 0 and rng.chance(0.3) { @problem.apart.push((one, rng.below(first))) }
-    if has_other_faults and rng.choice(rivals) is some(other) and other != one {
+    if has_other_faults and rng.choice(opposed) is some(other) and other != one {
       @problem.apart.push((one, other))
     }
   }

@@ -1,7 +1,7 @@
 import fewest_bins { repack }
-import ../../tests/repack_model { is_only_repair }
 import ../common/present { PresentError }
-import ../samples { random_present, random_problem, tens }
+import /tests/helpers/samples { random_present, random_problem, tens }
+import /tests/repack_model { is_only_repair }
 
 test "a group may leave a bin only if it doesn't fit beside what stayed" {
   expect are_only_repairs(tens([7, 4, 1]), [0, 0, 0], [0, 1, 0])

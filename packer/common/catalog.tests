@@ -1,4 +1,4 @@
-import ../samples { catalog_of }
+import /tests/helpers/samples { catalog_of }
 import ./problem { Problem }
 
 test "kinds are ordered by the shares of a bin that they take" {

@@ -1,4 +1,4 @@
-import ../samples { catalog_of }
+import /tests/helpers/samples { catalog_of }
 import ./problem { Problem }
 
 fn choose(kept: [Int], offered: [Int], to_beat: F64, apart: List<(Int, Int)> = []) -> Choice? {

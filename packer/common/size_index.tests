@@ -1,5 +1,5 @@
 import random
-import ../samples { catalog_of, random_problem }
+import /tests/helpers/samples { catalog_of, random_problem }
 
 test "a pass lists what a plain scan would, as the room shrinks and groups run out" (seed: u32) {
   catalog = catalog_of(random_problem(seed, 60))

@@ -1,5 +1,5 @@
 import ../common/problem { Problem }
-import ../samples { catalog_of }
+import /tests/helpers/samples { catalog_of }
 
 fn bound(problem: Problem) -> Int { find_clique(catalog_of(problem)).size }
 

@@ -1,5 +1,5 @@
 import ../common/problem { Problem }
-import ../samples { catalog_of }
+import /tests/helpers/samples { catalog_of }
 
 // The items have to be different and in descending order, so that each one's number is its kind's.
 fn skips(items: List<List<Int>>, load: [Int], apart: List<(Int, Int)> = []) -> Bool {

@@ -1,5 +1,5 @@
 import ../common/problem { Problem }
-import ../samples { catalog_of, random_problem }
+import /tests/helpers/samples { catalog_of, random_problem }
 
 // Gives each group in turn to the first bin that can take it.
 fn plain_first_fit(catalog: Catalog) -> List<Load> {

@@ -1,5 +1,5 @@
 import ../common/problem { Problem }
-import ../samples { catalog_of }
+import /tests/helpers/samples { catalog_of }
 
 fn least_of(counts: [Int], spare: [Int], kind: Int) -> List<Int> {
   catalog = catalog_of(Problem { capacity: [100, 100], items: [[50, 50], [30, 10], [25, 5]] })

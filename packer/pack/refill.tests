@@ -1,5 +1,5 @@
 import ../common/problem { Problem }
-import ../samples { catalog_of, random_problem }
+import /tests/helpers/samples { catalog_of, random_problem }
 import ./largest_first { pack_largest_first }
 
 test "refilling alone repairs a largest-first packing that wastes a tenth of most bins" {

@@ -1,10 +1,11 @@
-import ../../tests/model { fewest_possible }
 import ../common/problem { Problem }
-import ../samples { catalog_of, random_problem }
+import /tests/helpers/problems { ring_of }
+import /tests/helpers/samples { catalog_of, random_problem }
+import /tests/model { fewest_possible }
 
 test "a search that has little room to remember failures keeps to it, and still finishes" {
   // The ring of 11 can't go in two bins, and there are many ways to fill the first.
-  ring = List.filled_by(11, item => (item, (item + 1) % 11))
+  ring = ring_of(11)
   catalog =
     catalog_of(Problem { capacity: [11], items: List<List<Int>>.filled(11, [0]), apart: ring })
   var search = Search { ..Search(catalog, 2), memory_left: 12 }, most = 0

@@ -1,6 +1,6 @@
 import random
 import ../common/problem { Problem }
-import ../samples { catalog_of, random_problem }
+import /tests/helpers/samples { catalog_of, random_problem }
 import ./largest_first { pack_largest_first }
 
 test "a search that's cut short has spent its steps, and few more" (seed: u32, max_steps: u16) {

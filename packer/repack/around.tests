@@ -1,6 +1,6 @@
 import fewest_bins { Present, repack }
 import ../common/present { PresentError }
-import ../samples { in_bins, random_present, random_problem, site_of, tens }
+import /tests/helpers/samples { in_bins, random_present, random_problem, site_of, tens }
 import ./repair { repair }
 
 test "new items that largest-first packs badly are packed well, and nothing moves" {

@@ -1,4 +1,4 @@
-import ../samples { in_bins, site_of, tens }
+import /tests/helpers/samples { in_bins, site_of, tens }
 import ./repair { repair }
 
 const full = Shape { groups: 1, largest: 2.0, conflicts: 0 }

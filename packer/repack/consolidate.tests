@@ -1,5 +1,5 @@
 import ../common/problem { Problem }
-import ../samples { in_bins, site_of, tens }
+import /tests/helpers/samples { in_bins, site_of, tens }
 import ./repair { repair }
 
 test "the bins that take the fewest moves are closed first" {

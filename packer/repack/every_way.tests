@@ -1,6 +1,6 @@
-import ../../tests/repack_model { every_outcome }
 import ../common/present { PresentError }
-import ../samples { random_present, random_problem, site_of }
+import /tests/helpers/samples { random_present, random_problem, site_of }
+import /tests/repack_model { every_outcome }
 import ./repair { repair }
 
 test "it finds the best answer alone, and with no steps it changes nothing" (seed: u32, limit: u8) {

@@ -1,6 +1,6 @@
 import ../common/present { PresentError }
 import ../common/problem { Problem }
-import ../samples { in_bins, random_present, random_problem, site_of, tens }
+import /tests/helpers/samples { in_bins, random_present, random_problem, site_of, tens }
 import ./repair { repair }
 
 // Returns the moves that it takes to repair one bin with all of these items, first with no steps.

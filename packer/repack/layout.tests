@@ -1,5 +1,5 @@
 import ../common/problem { Problem }
-import ../samples { in_bins, site_of, tens }
+import /tests/helpers/samples { in_bins, site_of, tens }
 
 test "a new layout has just the pinned groups, and counts the others as moved" {
   layout = Layout(site_of(tens([5, 4, 3, 2]), in_bins([0, 1, 1], pinned: [1])))

@@ -1,5 +1,5 @@
 import ../common/present { PresentError }
-import ../samples { in_bins, plain_of, random_present, random_problem, site_of, tens }
+import /tests/helpers/samples { in_bins, plain_of, random_present, random_problem, site_of, tens }
 import ./repair { repair }
 
 test "loads that are already there are matched with no moves, in any order" {

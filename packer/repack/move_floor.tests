@@ -1,5 +1,5 @@
 import ../common/problem { Problem }
-import ../samples { in_bins, site_of, tens }
+import /tests/helpers/samples { in_bins, site_of, tens }
 
 test "the bins with the fewest items are closed first, but never one with a pin" {
   floor = MoveFloor(site_of(tens([1, 1, 1, 1, 1, 1, 1]), in_bins([0, 0, 0, 1, 2, 2], pinned: [3])))

@@ -1,6 +1,6 @@
 import ../common/groups { group_items }
 import ../common/problem { Problem }
-import ../samples { tens }
+import /tests/helpers/samples { tens }
 
 fn joined(problem: Problem, pins: [Int?]) -> Joined {
   join_pins(problem.capacity, group_items(problem).groups, pins)

@@ -1,4 +1,4 @@
-import ../samples { in_bins, plain_of, tens }
+import /tests/helpers/samples { in_bins, plain_of, tens }
 
 fn bound(problem: Problem, bins: [Int], pinned: [Int]) -> Int {
   plain_of(problem, in_bins(bins, pinned)).1

@@ -1,5 +1,5 @@
 import ../common/problem { Problem }
-import ../samples { in_bins, site_of, tens }
+import /tests/helpers/samples { in_bins, site_of, tens }
 
 test "nothing leaves a bin that isn't broken, and new groups go in the fullest that has room" {
   layout = repair(site_of(tens([7, 5, 3, 2]), in_bins([1, 0]))).layout

@@ -1,5 +1,5 @@
 import ../common/present { PresentError }
-import ../samples { random_present, random_problem, site_of }
+import /tests/helpers/samples { random_present, random_problem, site_of }
 import ./repair { repair }
 
 test "it finds the first of its bins that accepts a group, as bins come and go" (seed: u32) {

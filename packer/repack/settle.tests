@@ -1,5 +1,5 @@
 import ../common/problem { Problem }
-import ../samples { in_bins, site_of, tens }
+import /tests/helpers/samples { in_bins, site_of, tens }
 
 // Settles a layout that has these bins for its groups, which are numbered largest first.
 fn settled(site: Site, bins: [Int]) -> List<Int> {

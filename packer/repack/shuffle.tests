@@ -1,5 +1,5 @@
 import ../common/present { PresentError }
-import ../samples { in_bins, random_present, random_problem, site_of, tens }
+import /tests/helpers/samples { in_bins, random_present, random_problem, site_of, tens }
 import ./repair { repair }
 
 test "a group displaces a smaller one, if the limit allows the move" {

@@ -1,4 +1,4 @@
-import ../samples { in_bins, site_of, tens }
+import /tests/helpers/samples { in_bins, site_of, tens }
 
 test "groups are numbered largest first, and bins without gaps" {
   site = site_of(tens([2, 11, 5, 3]), in_bins([40, 7, 9]))

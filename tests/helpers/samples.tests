@@ -1,13 +1,14 @@
-// Helpers that the tests share.
+// Small and drawn problems that the tests share, and shortcuts to the package's inner forms.
 
 import random
-import ./common/catalog { Catalog }
-import ./common/groups { group_items }
-import ./common/open_bin { fits }
-import ./common/present { Present }
-import ./common/problem { Problem }
-import ./repack/plain_problem { PlainProblem, plain_problem_and_bound }
-import ./repack/site { Site }
+import /packer/common/catalog { Catalog }
+import /packer/common/groups { group_items }
+import /packer/common/open_bin { fits }
+import /packer/common/present { Present }
+import /packer/common/problem { Problem }
+import /packer/pack/search { Outcome, Search }
+import /packer/repack/plain_problem { PlainProblem, plain_problem_and_bound }
+import /packer/repack/site { Site }
 
 pub fn catalog_of(problem: Problem) -> Catalog {
   Catalog(problem.capacity, group_items(problem).groups)
@@ -20,6 +21,22 @@ pub fn site_of(problem: Problem, present: Present) -> Site {
 pub fn plain_of(problem: Problem, present: Present) -> (PlainProblem, Int) {
   starts = present.bins_by_item(problem.items.size)
   plain_problem_and_bound(problem, group_items(problem), present, starts)
+}
+
+// Runs the search alone, in turns of `turn_steps`, until it has an answer or has spent `max_steps`.
+pub fn outcome(
+  problem: Problem,
+  bin_limit: Int,
+  batch_steps: Int,
+  turn_steps: Int = Int.max_value(),
+  max_steps: Int = Int.max_value(),
+) -> Outcome {
+  catalog = catalog_of(problem)
+  var search = Search(catalog, bin_limit, batch_steps)
+  loop {
+    result = search.run(catalog, min(turn_steps, max_steps))
+    if result is not :paused or search.steps() >= max_steps { return result }
+  }
 }
 
 // A problem in one measure, with a capacity of 10.
