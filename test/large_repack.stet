@@ -30,7 +30,8 @@ fn in_runs(length: Int, pinned: [Int] = [], retired: [Int] = []) -> Present {
 
 fn every_nth(step: Int) -> List<Int> { List.filled_by(item_count / step, at => at * step) }
 
-// This is case 7 of tests/repack_cases.tests, with a hundred times the bins, pins and limit.
+// These are the half-full bins of tests/limit.tests and tests/pins.tests, with a hundred times the
+// bins, pins and limit.
 fn half_full_bins() {
   (problem, present) = half_full(item_count / 5)
   held = run("half full, held", problem, present, 5000)
@@ -44,7 +45,7 @@ fn half_full_bins() {
   check(summary(pinned) == (12_000, 40_000, 12_000, true), "only the bins with pins stay")
 }
 
-// These are cases 7 and 8 of tests/retire_cases.tests, a hundred times as large.
+// These are the half-full bins of tests/retire.tests, a hundred times as large.
 fn retired_bins() {
   var (problem, present) = half_full(item_count / 5)
   present.retired = List.filled_by(2000, bin => bin)
@@ -117,7 +118,7 @@ fn rival_sets() {
   check((held.bins.size, held.moves.size) == (1000, 7000), "only the smaller sets move")
 }
 
-// This is the first case of tests/stuck_bins.tests, with 99,000 full bins. It needs the default
+// This is the first test of tests/stuck_bins.tests, with 99,000 full bins. It needs the default
 // steps.
 fn stuck_bins() {
   var (problem, present) = small_jobs(100)

@@ -1,3 +1,5 @@
+// What plain packing returns, and when it's called minimal.
+
 import fewest_bins { Bin, Problem, Unplaceable, pack }
 import ./helpers/problems { ring_of }
 import ./helpers/samples { random_problem }

@@ -1,3 +1,5 @@
+// The rules that every repacking keeps, mostly on drawn problems against the slow model.
+
 import fewest_bins { MoveLimit, Present, PresentError, Problem, pack, repack }
 import ./helpers/samples { in_bins, random_present, random_problem, tens }
 import ./repack_model { every_outcome, expect_rules, is_pin_at_fault }
@@ -103,13 +105,6 @@ test "retiring bins packs as well as giving their items as new, and lists those 
   repacking = repack(problem, present, limit + leaving, max_steps: 20_000)
   expect (repacking.bins.size, repacking.verdict) == (expected.bins.size, expected.verdict)
   expect repacking.moves.size == expected.moves.size + leaving
-}
-
-test "the search keeps the pins, and may rule out what the bound can't" {
-  // The pins close a ring of five items that can't share a bin with their neighbors.
-  problem = Problem { ..tens([1, 1, 1, 1, 1]), apart: [(0, 1), (1, 2), (2, 3), (3, 4)] }
-  repacking = repack(problem, in_bins([0, 1, 2, 3, 4], pinned: [0, 4]))
-  expect (repacking.bins.size, repacking.lower_bound, repacking.verdict) == (3, 2, :search_finished)
 }
 
 test "a mistake in the problem is refused before one in the present bins" {

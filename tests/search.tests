@@ -1,3 +1,5 @@
+// The exhaustive search by itself, against the slow model and within its steps.
+
 import fewest_bins { Problem }
 import ../packer/pack/search { Search }
 import ./helpers/problems { ring_of }

@@ -1,11 +1,11 @@
-// The cases that came with the request for retiring bins, and some that it left out.
+// Bins that are going out of service.
 
 import fewest_bins { Move, NumberedBin, Present, Problem, Unplaceable, repack }
 import ./helpers/answers { numbers, summary }
 import ./helpers/problems { half_full }
 import ./helpers/samples { in_bins, tens }
 
-test "case 1: a retired bin's items move out, whatever the limit" {
+test "a retired bin's items move out, whatever the limit" {
   present = in_bins([3, 3, 7, 7, 9], retired: [3])
   repacking = repack(tens([4, 4, 5, 4, 2]), present)
   expect repacking.moves == [Move { item: 0, from: 3, to: 9 }, Move { item: 1, from: 3, to: 9 }]
@@ -17,7 +17,7 @@ test "case 1: a retired bin's items move out, whatever the limit" {
   expect repack(tens([4, 4, 5, 4, 2]), present, max_moves: 0) == repacking
 }
 
-test "case 2: an added bin takes the lowest number that's neither present nor retired" {
+test "an added bin takes the lowest number that's neither present nor retired" {
   first = repack(tens([6, 7, 8]), in_bins([0, 1, 3], retired: [0]))
   expect first.moves == [Move { item: 0, from: 0, to: 2 }] and first.is_minimal()
 
@@ -25,7 +25,7 @@ test "case 2: an added bin takes the lowest number that's neither present nor re
   expect second.moves == [Move { item: 0, from: 0, to: 4 }] and second.is_minimal()
 }
 
-test "case 3: emptying a retired bin counts towards the limit" {
+test "emptying a retired bin counts towards the limit" {
   (problem, present) = (tens([3, 3, 2, 2]), in_bins([0, 1, 2, 2], retired: [2]))
   held = repack(problem, present, max_moves: 2)
   expect held.moves.map(move => (move.item, move.from)) == [(2, 2), (3, 2)]
@@ -35,28 +35,29 @@ test "case 3: emptying a retired bin counts towards the limit" {
   expect summary(repacking) == (1, 3, 1, true) and numbers(repacking) is [0 | 1]
 }
 
-test "case 4: an unplaceable item isn't a move, and its retired bin takes no new item" {
+test "an unplaceable item isn't a move, and its retired bin takes no new item" {
   repacking = repack(tens([12, 6, 5]), in_bins([0, 1], retired: [0]))
   expect repacking.unplaceable == [Unplaceable { item: 0, reason: :too_large(0) }]
   expect repacking.bins.map(bin => (bin.number, bin.items)) == [(1, [1]), (2, [2])]
   expect repacking.moves.is_empty() and repacking.is_minimal()
 }
 
-test "case 5: what leaves a retired bin keeps its pairs" {
+test "what leaves a retired bin keeps its pairs" {
   problem = Problem { ..tens([3, 3, 3, 4]), together: [(0, 1)], apart: [(0, 2)] }
   repacking = repack(problem, in_bins([5, 5, 6, 7], retired: [5]), max_moves: 0)
   expect repacking.moves == [Move { item: 0, from: 5, to: 7 }, Move { item: 1, from: 5, to: 7 }]
   expect repacking.is_minimal()
 }
 
-test "case 6: new items skip the retired numbers, and a negative one is refused" {
+test "new items skip the retired numbers, and a negative one is refused" {
   repacking = repack(tens([6, 6]), in_bins([], retired: [0, 2]))
   expect repacking.bins.map(bin => (bin.number, bin.items.size)) == [(1, 1), (3, 1)]
   expect repacking.moves.is_empty()
   expect repack(tens([6, 6]), in_bins([], retired: [0, 2, -1])) fails :negative_retired_bin(-1)
 }
 
-test "case 7: what's left of the limit merges half-full bins" {
+// test/large_repack.stet has the next two with a hundred times the bins.
+test "what's left of the limit merges half-full bins" {
   var (problem, present) = half_full(200)
   present.retired = List.filled_by(20, bin => bin)
   expect summary(repack(problem, present, max_moves: 0)) == (180, 100, 100, false)
@@ -64,7 +65,7 @@ test "case 7: what's left of the limit merges half-full bins" {
   expect summary(repack(problem, present)) == (100, 500, 100, true)
 }
 
-test "case 8: with every bin retired, all of the items go to added bins" {
+test "with every bin retired, all of the items go to added bins" {
   var (problem, present) = half_full(200)
   present.retired = List.filled_by(200, bin => bin)
   repacking = repack(problem, present, max_moves: 0)

@@ -1,0 +1,38 @@
+// What a limit on moves allows, and the repairs that outrank it.
+
+import fewest_bins { Move, NumberedBin, repack }
+import ./helpers/answers { numbers, summary }
+import ./helpers/problems { half_full }
+import ./helpers/samples { in_bins, tens }
+
+test "one move saves a bin, unless the limit is 0" {
+  (problem, present) = (tens([4, 4, 5, 4, 2]), in_bins([3, 3, 7, 7, 9]))
+  repacking = repack(problem, present)
+  expect repacking.moves == [Move { item: 4, from: 9, to: 3 }]
+  expect repacking.bins == [
+    NumberedBin { number: 3, items: [0, 1, 4], spare: [0] },
+    NumberedBin { number: 7, items: [2, 3], spare: [1] },
+  ]
+  expect summary(repacking) == (2, 1, 2, true)
+
+  held = repack(problem, present, max_moves: 0)
+  expect summary(held) == (3, 0, 2, false) and held.verdict == :held_by_limit
+}
+
+test "a repair outranks the limit, and counts towards it" {
+  (problem, present) = (tens([7, 4, 6, 1]), in_bins([0, 0, 1, 2]))
+  held = repack(problem, present, max_moves: 0)
+  expect held.moves.map(move => move.from) == [0]
+  expect numbers(held) == [0, 1, 2] and not held.is_minimal()
+
+  repacking = repack(problem, present, max_moves: 2)
+  expect repacking.bins.map(bin => bin.items).sorted() == [[0, 3], [1, 2]]
+  expect repacking.moves.size == 2 and repacking.is_minimal()
+}
+
+// test/large_repack.stet has the same with a hundred times the bins.
+test "half-full bins are merged as far as the limit allows" {
+  (problem, present) = half_full(200)
+  expect summary(repack(problem, present, max_moves: 50)) == (190, 50, 100, false)
+  expect summary(repack(problem, present)) == (100, 500, 100, true)
+}
