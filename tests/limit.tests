@@ -1,6 +1,6 @@
 // What a limit on moves allows, and the repairs that outrank it.
 
-import fewest_bins { Move, NumberedBin, repack }
+import fewest_bins { Move, MoveLimit, NumberedBin, Unplaceable, repack }
 import ./helpers/answers { numbers, summary }
 import ./helpers/problems { half_full }
 import ./helpers/samples { in_bins, tens }
@@ -35,4 +35,28 @@ test "half-full bins are merged as far as the limit allows" {
   (problem, present) = half_full(200)
   expect summary(repack(problem, present, max_moves: 50)) == (190, 50, 100, false)
   expect summary(repack(problem, present)) == (100, 500, 100, true)
+}
+
+test "two items change places if the limit allows both moves, and otherwise one takes a new bin" {
+  (problem, present) = (tens([6, 5, 5, 4]), in_bins([0, 0, 1, 1]))
+  enough: List<MoveLimit?> = [2, none]
+  swapped = repack(problem, present, each(enough))
+  expect swapped.moves == [Move { item: 1, from: 0, to: 1 }, Move { item: 3, from: 1, to: 0 }]
+  expect swapped.bins.map(bin => bin.spare) == [[0], [0]] and swapped.is_minimal()
+
+  held = repack(problem, present, max_moves: each(0, 1))
+  expect held.moves == [Move { item: 1, from: 0, to: 2 }]
+  expect held.lower_bound == 2 and held.verdict == :held_by_limit
+}
+
+test "an unplaceable item's room goes to another, if the limit allows that move" {
+  (problem, present) = (tens([12, 3, 3, 3]), in_bins([0, 0, 0, 1]))
+  repacking = repack(problem, present)
+  expect repacking.unplaceable == [Unplaceable { item: 0, reason: :too_large(0) }]
+  expect repacking.moves == [Move { item: 3, from: 1, to: 0 }] and repacking.is_minimal()
+  expect repacking.bins == [NumberedBin { number: 0, items: [1, 2, 3], spare: [1] }]
+
+  held = repack(problem, present, max_moves: 0)
+  expect held.moves.is_empty() and held.verdict == :held_by_limit
+  expect held.bins[0] == NumberedBin { number: 0, items: [1, 2], spare: [4] }
 }

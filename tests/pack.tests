@@ -32,6 +32,18 @@ test "unplaceable items are listed in order, whatever their groups" {
   expect packing.unplaceable.map(entry => entry.item) == [0, 1, 2]
 }
 
+test "pairs may be repeated or reversed, and an item may be together with itself" {
+  packing = pack(Problem {
+    capacity: [10],
+    items: [[6], [4], [3]],
+    together: [(0, 0)],
+    apart: [(0, 1), (1, 0), (0, 1), (2, 1)],
+  })
+
+  expect packing.bins == [Bin { items: [0, 2], spare: [1] }, Bin { items: [1], spare: [6] }]
+  expect packing.verdict == :meets_bound
+}
+
 test "a problem that makes no sense is refused" {
   expect pack(Problem { capacity: [5], items: [[1]], apart: [(0, 1)] }) fails :unknown_item(1)
 }

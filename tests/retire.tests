@@ -1,6 +1,6 @@
 // Bins that are going out of service.
 
-import fewest_bins { Move, NumberedBin, Present, Problem, Unplaceable, repack }
+import fewest_bins { Move, MoveLimit, NumberedBin, Present, Problem, Unplaceable, repack }
 import ./helpers/answers { numbers, summary }
 import ./helpers/problems { half_full }
 import ./helpers/samples { in_bins, tens }
@@ -80,4 +80,20 @@ test "an item leaves a retired bin to join its pinned group, but can't be pinned
 
   stuck = in_bins([0, 1, 1], pinned: [0], retired: [0])
   expect repack(problem, stuck) fails :pinned_in_retired_bin(0)
+}
+
+test "a number is used again once it's no longer listed as retired" {
+  (retired, number) = each((List.filled(1, 0), 2), (List<Int>(), 0))
+  repacking = repack(tens([6, 6]), in_bins([1], retired: retired))
+  expect repacking.bins.map(bin => (bin.number, bin.items)).sorted_by(bin => bin.1)
+    == [(1, [0]), (number, [1])]
+  expect repacking.moves.is_empty() and repacking.is_minimal()
+}
+
+test "what leaves a retired bin takes the room that another repair frees" {
+  problem = Problem { ..tens([1, 2, 2, 5, 7]), apart: [(0, 1), (0, 2)] }
+  limits: List<MoveLimit?> = [0, 2, none]
+  repacking = repack(problem, in_bins([0, 0, 0, 1, 2], retired: [1]), each(limits))
+  expect repacking.moves == [Move { item: 0, from: 0, to: 2 }, Move { item: 3, from: 1, to: 0 }]
+  expect repacking.is_minimal()
 }

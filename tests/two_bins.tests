@@ -49,3 +49,18 @@ test "items that would fit in one bin take two at most, if their pairs allow it"
   present = Present { placed: pinned.map(item => (item, sides[item])), pinned }
   expect repack(problem, present, max_steps: 10_000).bins.size <= 2
 }
+
+test "a chain may take three bins with no steps, but one step is enough for two" {
+  problem = Problem {
+    capacity: [100],
+    items: [[4], [2], [1], [3]],
+    apart: [(0, 1), (1, 2), (2, 3)],
+  }
+
+  first = pack(problem, max_steps: 0)
+  expect (first.bins.size, first.lower_bound, first.verdict) == (3, 2, :out_of_steps)
+
+  best = pack(problem, max_steps: 1)
+  expect best.bins.map(bin => bin.items).sorted() == [[0, 2], [1, 3]]
+  expect best.verdict == :meets_bound
+}
