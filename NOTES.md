@@ -35,7 +35,8 @@ take.
 - A group that's too large for a bin, or is also marked apart, is reported whole as unplaceable. The
   rest is packed, and can still be minimal.
 - If an item has several reasons to be unplaceable, it gets the first of these: it's too large
-  itself, its group is too large, its group is marked apart. The first such measure or pair is named.
+  itself, its group is too large, its group is marked apart. The first such measure or pair is
+  named.
 - An item whose sizes are all 0 still needs a bin. No items need no bins, which is minimal.
 - "Largest" means the greatest sum of an item's shares of each capacity. A group counts as one item.
 - The lower bound is the one from before the search. A search that finishes doesn't raise it.

@@ -1,5 +1,5 @@
 #!/bin/sh
-# Calls the package from Python, as README.md does.
+# Calls the package from Python, as README.md describes.
 set -e
 out=$(mktemp -d)
 trap 'rm -rf "$out"' EXIT
