@@ -90,7 +90,6 @@ proof fn assignment_packs_the_sizes(
   no_size_is_lost(groups, assignment, measure, assignment.bin_count)
   each_bin_fits(capacity, groups, assignment, measure, assignment.bin_count)
   all = groups_in(assignment, 0, assignment.bin_count)
-  prove all == range_list(0, groups.size)
   prove all.map(number => size_at(groups, number, measure)) == sizes
 }
 
@@ -127,7 +126,5 @@ proof fn each_bin_fits(
 
   if count > 0 {
     each_bin_fits(capacity, groups, assignment, measure, count - 1)
-    prove groups_in(assignment, count - 1, count).sum(number => size_at(groups, number, measure))
-      == assignment.load(groups, count - 1, measure)
   }
 }

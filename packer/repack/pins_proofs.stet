@@ -106,6 +106,7 @@ spec fn share_of(groups: [Group], teams: Teams, team: Int, measure: Int) -> Int 
   })
 }
 
+// Adding up a bin team by team gives the same load as adding it up group by group.
 proof fn loads_are_the_same(
   assignment: Assignment,
   together: Assignment,
@@ -127,13 +128,6 @@ proof fn loads_are_the_same(
   claim together.load(joined, bin, measure) == assignment.load(groups, bin, measure)
 
   (rows, columns) = (range_list(0, joined.size), range_list(0, groups.size))
-  prove every team in rows {
-    columns.sum(group => cell(together, groups, teams, bin, measure, team, group))
-      == if together.bin_of.get(team) == bin { size_at(joined, team, measure) } else { 0 }
-  } by {
-    cases together.bin_of.get(team) == bin
-  }
-
   prove every group in columns {
     rows.sum(team => cell(together, groups, teams, bin, measure, team, group))
       == if assignment.bin_of.get(group) == bin { size_at(groups, group, measure) } else { 0 }

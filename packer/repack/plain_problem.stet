@@ -10,7 +10,7 @@ import ../common/present { Present }
 import ../common/problem { Problem }
 import ../pack/largest_first { pack_largest_first }
 import ../pack/lower_bound { bound_for_groups, lower_bound }
-import ../rules/assignment { assignment_in, group_has_a_home, home_of, packing_assigns_the_groups }
+import ../rules/assignment { assignment_in, home_of, packing_assigns_the_groups }
 import ../rules/reasons { group_stays_together }
 import ./pins { join_pins }
 import ./site { Site }
@@ -84,9 +84,7 @@ fn pins_of(groups: [Group], present: Present, starts: [Int?]) -> List<Int?> {
 
   pinned = Set.of(present.pinned)
   var pins = List<Int?>()
-  for at, group in groups {
-    invariant are_pins_of(pins, groups[..at], present)
-
+  for group in groups {
     found = group.items.first_where(item => pinned.has(item))
     pins.push(if found is some(item) { starts[item] } else { none })
   }

@@ -41,7 +41,5 @@ proof fn packing_keeps_the_pins(
     }
   }
 
-  prove every group in grouping.groups { 0 <= home_of(group, unnumbered(bins)) < bins.size } by {
-    group_has_a_home(problem, grouping, unnumbered(bins), group)
-  }
+  prove every group in grouping.groups { 0 <= home_of(group, unnumbered(bins)) < bins.size }
 }

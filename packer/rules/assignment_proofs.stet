@@ -34,7 +34,7 @@ pub proof fn packing_assigns_the_groups(problem: Problem, grouping: Grouping, bi
   }
 }
 
-pub proof fn group_has_a_home(problem: Problem, grouping: Grouping, bins: [Bin], group: Group) {
+proof fn group_has_a_home(problem: Problem, grouping: Grouping, bins: [Bin], group: Group) {
   require grouping.groups.has(group), group.is_group_of(problem)
   require are_separate(grouping.groups, grouping.unplaceable)
   require is_packing(bins, problem, grouping.unplaceable)
